@@ -1,0 +1,32 @@
+fn told(fell: [Kind], listed: [Kind]) -> Text {
+  compare(fell, listed).map(it => "{it.fell?.label else "-"}/{it.listed?.label else "-"}").join(" ")
+}
+
+expect told([], []) == ""
+expect told([:pip, :sol], [:sol, :pip]) == "Pip/Pip Sol/Sol"
+expect told([:pip, :sol], []) == "Pip/- Sol/-"
+expect told([:pip], [:pip, :pip]) == "Pip/Pip -/Pip"
+
+test "wrong names go with the coins that fell at about their place in the list" {
+  expect told([:pip, :sol], [:clover, :moon]) == "Pip/Clover Sol/Moon"
+  expect told([:pip, :moon, :tern], [:moon, :clover]) == "Pip/- Moon/Moon Tern/Clover"
+  expect told([:pip, :moon, :pip], [:clover, :moon, :pip]) == "Pip/Clover Moon/Moon Pip/Pip"
+}
+
+test "a right name is never spent on a nearer coin of another kind" {
+  expect told([:pip, :tern, :sol], [:sol, :moon, :pip]) == "Pip/Pip Tern/Moon Sol/Sol"
+}
+
+test "the marks follow the handful, and are all right just when the list is" (
+  fell: List<Kind>,
+  listed: List<Kind>,
+) {
+  marks = compare(fell, listed)
+  expect marks.size == max(fell.size, listed.size)
+  for place, kind in fell {
+    expect marks[place].place == place and marks[place].fell == kind
+  }
+
+  expect marks.all(mark => mark.is_right()) == is_all_right(fell, listed)
+  expect compare(fell, fell.reversed()).all(mark => mark.is_right())
+}
