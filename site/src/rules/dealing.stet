@@ -1,0 +1,119 @@
+// Makes up a round's handfuls, and builds most of them on the pairs that the player has confused.
+import random { Rng }
+import ./drops { Drop, kinds_of }
+import ./kinds { Kind }
+import ./marking { Mark }
+import ./mixups { Pair, times_confused }
+import ./streets { Street }
+
+pub const handfuls_in_round = 5
+pub const drills_in_round = 3
+
+// The time that a passerby takes to reach the case.
+const first_landing_ms = 700
+
+// `drill` is the pair that the handful was built on.
+pub data Handful { drops: List<Drop>, drill: Pair? = none }
+
+// It has the street's number of things, only of the street's kinds, and both of any pair it drills.
+pub spec fn suits(handful: Handful, street: Street) -> Bool {
+  fits(kinds_of(handful.drops), street, handful.drill)
+}
+
+spec fn fits(things: [Kind], street: Street, drill: Pair?) -> Bool {
+  street.fewest <= things.size <= street.most
+    and (every kind in things { street.kinds().has(kind) })
+    and (if drill is some(pair) { pair.is_among(things) } else { true })
+}
+
+pub fn deal_round(street: Street, marks: [Mark], edit rng: Rng) -> List<Handful> {
+  claim result.size == handfuls_in_round
+  claim every handful in result { suits(handful, street) }
+  claim favors_mixups(result.map(handful => handful.drill), street, marks)
+
+  drills = choose_drills(street, marks, edit rng)
+  var handfuls = List<Handful>()
+  for drill in drills {
+    things = choose_things(street, drill, edit rng)
+    handfuls.push(Handful { drops: toss(things, street, edit rng), drill })
+  }
+
+  prove handfuls.map(handful => handful.drill) == drills
+  handfuls
+}
+
+// Nothing is drilled unless the player has confused it. If they have confused any of the street's
+// pairs, then most of the handfuls are drills, and one drills a pair that's confused at least as
+// often.
+pub spec fn favors_mixups(drills: [Pair?], street: Street, marks: [Mark]) -> Bool {
+  (every drill in drills {
+    if drill is some(pair) {
+      times_confused(marks, pair) > 0 and pair.is_among(street.kinds())
+    } else {
+      true
+    }
+  })
+    and every pair: Pair {
+      if pair.is_among(street.kinds()) and times_confused(marks, pair) > 0 {
+        2 * drills.count(drill => drill is not none) > drills.size and any drill in drills {
+          drill is some(worst) and times_confused(marks, worst) >= times_confused(marks, pair)
+        }
+      } else {
+        true
+      }
+    }
+}
+
+// The worst pair always has a drill. The others are raffled, with a ticket for each mix-up.
+fn choose_drills(street: Street, marks: [Mark], edit rng: Rng) -> List<Pair?> {
+  claim result.size == handfuls_in_round
+  claim favors_mixups(result, street, marks)
+
+  tickets = mixups.confusions(marks, street.kinds())
+  worst = mixups.ranked(tickets).first()
+  var drills: List<Pair?> = [worst, rng.choice(tickets), rng.choice(tickets), none, none]
+  rng.shuffle(edit drills)
+  drills
+}
+
+fn choose_things(street: Street, drill: Pair?, edit rng: Rng) -> List<Kind> {
+  proved require if drill is some(pair) { pair.is_among(street.kinds()) }
+  claim fits(result, street, drill)
+
+  size = rng.between(street.fewest, street.most)
+  coins = street.kinds().filter(kind => kind.is_coin())
+  junk = street.kinds().filter(kind => not kind.is_coin())
+
+  var things = List<Kind>()
+  if drill is some(pair) {
+    // With just one of each, someone who swapped the two names would still be marked right.
+    things = [pair.first, pair.second, if rng.chance(0.5) { pair.first } else { pair.second }]
+  }
+
+  if things.size < size and rng.chance(0.35) { things.push(pick(junk, edit rng)) }
+  while things.size < size { things.push(pick(coins, edit rng)) }
+
+  rng.shuffle(edit things)
+  things
+}
+
+fn pick(among: [Kind], edit rng: Rng) -> Kind {
+  rng.choice(among) else panic("every street has coins and junk")
+}
+
+// Each thing lands in a strip of the case that's its own, so that none hides another.
+fn toss(things: [Kind], street: Street, edit rng: Rng) -> List<Drop> {
+  claim kinds_of(result) == things
+
+  var strips = List.filled_by(things.size, i => (200 * i + 100) / things.size - 100)
+  rng.shuffle(edit strips)
+
+  var tossed = List<Drop>(), at_ms = first_landing_ms
+  for i, kind in things {
+    force = rng.between(drops.gentlest, drops.hardest)
+    tossed.push(Drop { kind, at_ms, force, across: strips[i], depth: rng.between(-100, 100) })
+    at_ms += street.gap_ms * rng.between(60, 140) / 100
+  }
+
+  tossed
+}
