@@ -1,0 +1,89 @@
+// A round goes through its handfuls in turn. For each, the player makes a list and then looks down.
+import json { Json }
+import ./dealing { Handful }
+import ./drops { kinds_of }
+import ./kinds { Kind }
+import ./marking { Mark }
+import ./streets { Street }
+
+// This leaves room to list a couple more things than any handful has.
+pub const longest_list = 8
+
+pub type KindList = List<Kind> where it.size <= longest_list
+
+// A handful that the player has looked down at.
+pub data Attempt { fell: KindList, listed: KindList }
+
+pub Attempt is Json
+
+pub fn Attempt.marks(self) -> List<Mark> { marking.compare(@fell, @listed) }
+
+pub fn Attempt.is_right(self) -> Bool { marking.is_all_right(@fell, @listed) }
+
+pub type Phase = listening | looking | finished
+
+pub type Round {
+  pub readonly street: Street,
+  pub readonly place: Size = 0,
+  pub readonly phase: Phase = :listening,
+  pub readonly listed: KindList = [],
+  pub readonly attempts: List<Attempt> = [],
+  handfuls: List<Handful>,
+}
+  claim @place < @handfuls.size
+
+  // Each handful that the player has looked at is marked once, against what really fell.
+  claim @attempts.size == @place + (if @phase == :listening { 0 } else { 1 })
+  claim every i in 0..@attempts.size { @attempts[i].fell == kinds_of(@handfuls[i].drops) }
+
+  // Nobody can change their list once they've looked.
+  claim if @phase != :listening { @attempts[@place].listed == @listed }
+
+pub fn Round.new(street: Street, take handfuls: List<Handful>) -> Round {
+  require handfuls.size > 0
+
+  Round { street, handfuls }
+}
+
+pub fn Round.size(self) -> Size { @handfuls.size }
+
+pub fn Round.handful(self) -> Handful { @handfuls[@place] }
+
+pub fn Round.is_last(self) -> Bool { @place == @handfuls.size - 1 }
+
+pub fn Round.score(self) -> Int { @attempts.count(attempt => attempt.is_right()) }
+
+pub fn Round.add(edit self, kind: Kind) {
+  if @phase == :listening and @listed.size < longest_list { @listed.push(kind) }
+}
+
+pub fn Round.take_back(edit self, place: Int) {
+  if @phase == :listening and 0 <= place < @listed.size { _ = @listed.remove(place) }
+}
+
+// Returns none if there's no list to mark, or if it has been marked already.
+pub fn Round.look_down(edit self) -> Attempt? {
+  claim (result is not none) == (old @phase == :listening and old @listed.size > 0)
+  claim if result is some(attempt) {
+    @attempts == old @attempts + [attempt]
+  } else {
+    identical(self, old self)
+  }
+
+  if @phase != :listening or @listed.is_empty() { return none }
+  attempt = Attempt { fell: kinds_of(@handfuls[@place].drops), listed: @listed }
+  @attempts.push(attempt)
+  @phase = :looking
+  attempt
+}
+
+pub fn Round.move_on(edit self) {
+  if @phase != :looking { return }
+  if @is_last() {
+    @phase = :finished
+  } else {
+    @place += 1
+    @phase = :listening
+    @listed = []
+  }
+}
