@@ -1,0 +1,59 @@
+import ../rules/kinds { Kind }
+
+// How much of one pitch there is in the samples, by Goertzel's method.
+fn level_at(samples: [F32], hertz: Int) -> F64 {
+  twice_cos = 2.0 * (tau * F64(hertz) / 44_100.0).cos()
+  var a = 0.0, b = 0.0
+  for sample in samples { (a, b) = (F64(sample) + twice_cos * a - b, a) }
+  (a * a + b * b - twice_cos * a * b).sqrt()
+}
+
+fn loudest_between(samples: [F32], from_ms: Int, to_ms: Int) -> F64 {
+  peak(samples[samples_in(from_ms)..samples_in(to_ms)].map(it => F64(it)))
+}
+
+test "at any force, a kind's loudest pitch is one of its own" {
+  set_time_limit(120s)
+  kind = each(Kind.all)
+  landing = render([Drop { kind, force: each(50, 77, 100) }]).left[..samples_in(60)]
+  pitches = List.filled_by(900, i => 100 + 10 * i)
+  loudest = pitches.max_by(hertz => level_at(landing, hertz)) else panic("there are pitches")
+  expect tones.tones_of(kind).any(tone => (tone.hertz - loudest).abs() <= 10)
+}
+
+test "at any force, each tone stands out, and keeps its balance with the lowest" {
+  kind = each(Kind.all)
+  usual = render([Drop { kind, force: 75 }]).left
+  other = render([Drop { kind, force: each(50, 63, 88, 100) }]).left
+  lowest = tones.tones_of(kind)[0].hertz
+  for tone in tones.tones_of(kind) {
+    balance = level_at(other, tone.hertz) / level_at(other, lowest)
+    usual_balance = level_at(usual, tone.hertz) / level_at(usual, lowest)
+    expect 0.84 < balance / usual_balance < 1.19  // That's a decibel and a half.
+    for beside in [tone.hertz * 94 / 100, tone.hertz * 106 / 100] {
+      expect level_at(other, tone.hertz) > 2.0 * level_at(other, beside)
+    }
+  }
+}
+
+test "a drop is silent until it lands, loudest as it lands, and ends without a click" {
+  drop = Drop { kind: each(Kind.all), at_ms: 200, force: each(50, 100) }
+  samples = render([drop]).left
+  (bounce, end) = (rattle.strikes(drop)[1].at_ms, tones.silent_ms([drop]))
+  expect loudest_between(samples, 0, 200) == 0.0
+  expect loudest_between(samples, 200, 220) > 0.1
+  expect loudest_between(samples, 200, 220) > 1.25 * loudest_between(samples, bounce, end)
+  expect loudest_between(samples, end - 1, end) < 0.001
+}
+
+test "a coin sounds from the side that it lands on" {
+  sound = render([Drop { kind: :tern, across: -100 }])
+  expect level_at(sound.left, 1810) > 2.0 * level_at(sound.right, 1810)
+}
+
+test "the loudest list that a player can make doesn't clip" {
+  sound = render(List.filled(8, Drop { kind: :sol, force: 100, across: 100 }))
+  expect sound.right.all(sample => sample.abs() < 0.86)
+}
+
+expect render([]).left == []
