@@ -1,0 +1,15 @@
+// The player's progress, which is kept in their browser.
+import storage
+import ../rules/drops { Drop, Force }
+import ../rules/kinds { Kind }
+import ../rules/progress { Progress }
+import ./playback { Clip }
+
+live saved = storage.slot("progress", Progress {})
+
+pub live progress = @saved.value
+
+pub fn hear_alone(kind: Kind, force: Force = 80) {
+  playback.play([Clip { cue: :alone(kind), drops: [Drop { kind, at_ms: 260, force }] }])
+  @saved.change(it => it.hear(kind))
+}
