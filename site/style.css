@@ -6,9 +6,19 @@
   --radius: 12px;
   --font-size: 16px;
   --font-heading: "Iowan Old Style", "Palatino Linotype", Palatino, Georgia, serif;
+  --background: #140f18;
+  --card: #231b2a;
+  --popover: #231b2a;
+  --muted: #2f2639;
+  --secondary: #2f2639;
+  --accent: #3a2f46;
+  --border: #3d3247;
+  --muted-foreground: #b5a9be;
+  --cream: #fbe6b8;
 }
 
-body { background: radial-gradient(70rem 40rem at 25% 0, #2b1d33, #140f18) fixed #140f18; }
+html { background: radial-gradient(70rem 40rem at 25% 0, #2b1d33, #140f18) no-repeat #140f18; }
+body { background: none; }
 
 .kind-pip { --metal: #e8935f; }
 .kind-clover { --metal: #b4cf6b; }
@@ -20,9 +30,6 @@ body { background: radial-gradient(70rem 40rem at 25% 0, #2b1d33, #140f18) fixed
 .kind-washer { --metal: #a3a8b0; }
 
 .page {
-  --card: #231b2a;
-  --border: #3d3247;
-  --muted: #2c2335;
   display: grid;
   gap: 1.1rem;
   max-width: 78rem;
@@ -32,8 +39,22 @@ body { background: radial-gradient(70rem 40rem at 25% 0, #2b1d33, #140f18) fixed
 }
 
 .masthead { display: flex; flex-wrap: wrap; align-items: center; gap: 0.5rem 1.5rem; }
-h1 { margin-inline-end: auto; font-size: 1.75rem; color: #fbe6b8; }
-h2 { font-size: 1.5rem; }
+h1 { margin-inline-end: auto; font-size: 1.75rem; color: var(--cream); }
+h2 { font: 600 1.6rem/1.2 var(--font-heading); }
+h3 { font: 600 1.15rem/1.2 var(--font-heading); }
 
-.panel { display: grid; grid-template-columns: minmax(0, 1fr); align-content: start; gap: 1.1rem; }
+.board {
+  display: grid;
+  grid-template: "stage panel" auto "prints panel" 1fr / minmax(0, 8fr) minmax(0, 7fr);
+  align-items: start;
+  gap: 0.9rem 2rem;
+}
+
+.panel { grid-area: panel; display: grid; grid-template-columns: minmax(0, 1fr); align-content: start; gap: 1.1rem; }
 .cards { display: grid; grid-template-columns: 1fr 1fr; gap: 0.75rem; }
+
+@media (max-width: 56rem) {
+  .page { max-width: 40rem; padding: 0.8rem 0.8rem 2rem; gap: 0.7rem; }
+  .board { grid-template: "stage" "panel" "prints" / minmax(0, 1fr); }
+  h1 { font-size: 1.4rem; }
+}

@@ -1,6 +1,7 @@
 import ./sound/speaker { Speaker, WebSpeaker }
 import ./state/playback
 import ./views/learn { Learn }
+import ./views/stage { Stage }
 
 with Speaker = WebSpeaker {}
 
@@ -15,6 +16,7 @@ view Page() {
       </p>
     }
     <main class="board">
+      <Stage/>
       <div class="panel"><Learn/></div>
     </main>
   </div>
