@@ -1,6 +1,7 @@
 import ./sound/speaker { Speaker, WebSpeaker }
 import ./state/playback
 import ./views/learn { Learn }
+import ./views/prints { LatestPrint }
 import ./views/stage { Stage }
 
 with Speaker = WebSpeaker {}
@@ -18,6 +19,7 @@ view Page() {
     <main class="board">
       <Stage/>
       <div class="panel"><Learn/></div>
+      <LatestPrint/>
     </main>
   </div>
 }

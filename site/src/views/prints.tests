@@ -1,0 +1,33 @@
+import test_tabs { BrowserTab, css, open_tab, role, wait }
+import ../helpers { FakeSpeaker }
+import ../sound/speaker { Speaker }
+
+with test_tabs, Speaker = FakeSpeaker {}
+
+// The height of a tone's first streak, whose path begins "M x y Q x y".
+fn tone_height(tab: BrowserTab, number: Int) -> Text {
+  path = tab.attribute(css(".tone:nth-of-type({number})"), "d") else panic("a tone has a path")
+  path.split(' ').list()[5]
+}
+
+test "a print has its kind's tones at the same heights for any toss, and a tick for each strike" {
+  tab = open_tab("/")
+  expect tab.is_visible(role(:img, "Voiceprint: nothing yet"))
+  tab.click("Hear the Anchor")
+  for toss in ["Gently", "Hard"] {
+    tab.click(toss)
+    expect tab.is_visible(role(:img, "Voiceprint: Anchor")) and tab.count(css(".tone")) == 4
+
+    // 880 Hz is at 30 + 154 * ln(9600 / 880) / ln(20), and the highest is 4650 Hz.
+    expect tone_height(tab, 1) == "152.8" and tone_height(tab, 4) == "67.3"
+    expect (tab.attribute(css(".ticks"), "d") else "").bytes.count(c => c == 'M') == 3
+  }
+}
+
+test "the playhead shows only while the sound plays" {
+  tab = open_tab("/")
+  tab.click("Hear the Pip")
+  expect tab.count(css(".playhead")) == 1
+  wait(2s)
+  expect tab.count(css(".playhead")) == 0
+}
