@@ -15,6 +15,8 @@
   --border: #3d3247;
   --muted-foreground: #b5a9be;
   --cream: #fbe6b8;
+  --right: #8fd99a;
+  --wrong: #ff9683;
 }
 
 html { background: radial-gradient(70rem 40rem at 25% 0, #2b1d33, #140f18) no-repeat #140f18; }
@@ -52,6 +54,8 @@ h3 { font: 600 1.15rem/1.2 var(--font-heading); }
 
 .panel { grid-area: panel; display: grid; grid-template-columns: minmax(0, 1fr); align-content: start; gap: 1.1rem; }
 .cards { display: grid; grid-template-columns: 1fr 1fr; gap: 0.75rem; }
+#heading { outline: none; }
+.playing { border-color: var(--primary); box-shadow: 0 0 1rem -0.3rem var(--primary); }
 
 @media (max-width: 56rem) {
   .page { max-width: 40rem; padding: 0.8rem 0.8rem 2rem; gap: 0.7rem; }

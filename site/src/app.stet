@@ -1,5 +1,8 @@
+import widgets/tabs
 import ./sound/speaker { Speaker, WebSpeaker }
+import ./state/game { Screen }
 import ./state/playback
+import ./views/count { Count }
 import ./views/learn { Learn }
 import ./views/prints { LatestPrint }
 import ./views/stage { Stage }
@@ -10,6 +13,15 @@ view Page() {
   <div class="page dark">
     <header class="masthead">
       <h1>"Count the Busker's Coins"</h1>
+      <tabs.Tabs
+        id="screens"
+        aria-label="Screens"
+        items={Screen.all}
+        selected={game.screen}
+        on.select={game.show(value)}
+      >
+        view label(screen) { {screen.label} }
+      </tabs.Tabs>
     </header>
     if playback.has_no_sound {
       <p class="alert warning" role="alert">
@@ -18,8 +30,13 @@ view Page() {
     }
     <main class="board">
       <Stage/>
-      <div class="panel"><Learn/></div>
-      <LatestPrint/>
+      <tabs.Panel id="screens" class="panel">
+        match game.screen {
+          :learn => <Learn/>
+          :count => <Count/>
+        }
+      </tabs.Panel>
+      if game.screen == :learn { <LatestPrint/> }
     </main>
   </div>
 }

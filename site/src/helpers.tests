@@ -1,4 +1,6 @@
+import test_tabs { BrowserTab, open_tab }
 import ./rules/drops { Drop }
+import ./rules/kinds { Kind }
 import ./sound/speaker { Speaker }
 
 // A speaker that makes no sound, so that a test can ask what it was given.
@@ -11,4 +13,35 @@ pub FakeSpeaker is Speaker {
 
 pub fn last_played() -> List<Drop> {
   (Speaker.play.calls.last() else panic("nothing has been played")).args.drops
+}
+
+// What the player has just heard.
+pub fn heard() -> List<Kind> { drops.kinds_of(last_played()) }
+
+// Opens the page for a player who has heard every kind, and starts a round.
+pub fn start_round(street: Str) -> BrowserTab {
+  tab = open_tab("/")
+  for kind in Kind.all { tab.click("Hear the {kind.label}") }
+  tab.click("Count")
+  tab.click(street)
+  tab.click("Start busking")
+  tab
+}
+
+pub fn answer(tab: BrowserTab, listed: [Kind]) {
+  for kind in listed { tab.click("Add {kind.label}") }
+  tab.click("Look down")
+}
+
+// The tests add up with values of their own, and not with the page's.
+pub fn worth_of(things: [Kind]) -> Int {
+  things.sum(kind => match kind {
+    :pip => 1
+    :clover => 2
+    :tern => 5
+    :moon => 10
+    :anchor => 20
+    :sol => 50
+    :button | :washer => 0
+  })
 }

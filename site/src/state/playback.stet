@@ -4,8 +4,8 @@ import ../rules/kinds { Kind }
 import ../rules/tones
 import ../sound/speaker { Speaker }
 
-// What a clip is of.
-pub type Cue = alone(Kind)
+// What a clip is of. A handful is `unseen` until the player looks down, and `real` after that.
+pub type Cue = alone(Kind) | unseen | real
 
 pub data Clip { cue: Cue, drops: List<Drop> }
 
@@ -16,6 +16,25 @@ pub var has_no_sound = false
 
 // The cue of the clip that's sounding now.
 pub live sounding: Cue? = if play.running { @clip?.cue } else { none }
+
+// The pictures draw only these, so none of them can give away a handful that's still to be listed.
+pub live visible: List<Drop> = if @clip is some(shown) and shown.cue != :unseen {
+  shown.drops
+} else {
+  []
+}
+
+pub fn clear() {
+  play.stop()
+  Speaker.stop()
+  @clip = none
+}
+
+// Puts a clip's coins in the case without a sound.
+pub fn lay_out(still: Clip) {
+  @clip = still
+  @ms = tones.silent_ms(still.drops)
+}
 
 pub action play(clips: List<Clip>) {
   restart if running

@@ -3,13 +3,22 @@ import storage
 import ../rules/drops { Drop, Force }
 import ../rules/kinds { Kind }
 import ../rules/progress { Progress }
+import ../rules/round { Attempt }
+import ../rules/streets { Street }
 import ./playback { Clip }
 
 live saved = storage.slot("progress", Progress {})
 
 pub live progress = @saved.value
+pub live marks = @progress.marks()
 
 pub fn hear_alone(kind: Kind, force: Force = 80) {
   playback.play([Clip { cue: :alone(kind), drops: [Drop { kind, at_ms: 260, force }] }])
   @saved.change(it => it.hear(kind))
+}
+
+pub fn record(attempt: Attempt) { @saved.change(it => it.record(attempt)) }
+
+pub fn record_score(street: Street, score: Int) {
+  @saved.change(it => it.record_score(street, score))
 }

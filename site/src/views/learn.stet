@@ -1,9 +1,11 @@
 // The screen where the player hears each kind alone.
 import ../rules/drops { Force }
 import ../rules/kinds { Kind }
+import ../state/game
 import ../state/playback
 import ../state/player
 import ./coin { Coin }
+import ./focus
 
 table Toss | label: Str | force: Force {
   gentle   | "Gently"   | drops.gentlest
@@ -32,6 +34,11 @@ fn choose_toss(choice: Toss) {
   if playback.clip?.cue is some(:alone(kind)) { hear(kind) }
 }
 
+fn go_count() {
+  game.show(:count)
+  focus.to_heading()
+}
+
 pub view Learn() {
   <hgroup>
     <h2>"Meet the coins"</h2>
@@ -51,6 +58,9 @@ pub view Learn() {
         </button>
       }
     </div>
+    <button class="end" class.primary={game.unheard.is_empty()} on.click={go_count()}>
+      "Count by ear →"
+    </button>
   </div>
 }
 

@@ -11,18 +11,16 @@ pub fn names_of(handful: [Drop]) -> Text { handful.map(drop => drop.kind.label).
 
 // The print of whatever is in the case.
 pub view LatestPrint() {
-  live shown = playback.clip?.drops else []
-
   <figure class="prints">
     <Voiceprint
-      drops={@shown}
-      span_ms={max(shortest_span_ms, tones.silent_ms(@shown))}
+      drops={playback.visible}
+      span_ms={max(shortest_span_ms, tones.silent_ms(playback.visible))}
       playhead_ms={if playback.sounding is none { none } else { playback.ms }}
       height={200.0}
-      label="Voiceprint: {if @shown.is_empty() { "nothing yet" } else { names_of(@shown) }}"
+      label="Voiceprint: {if playback.visible.is_empty() { "nothing yet" } else { names_of(playback.visible) }}"
     />
     <figcaption>
-      if @shown.is_empty() {
+      if playback.visible.is_empty() {
         "Drop a coin, and its voiceprint appears here."
       } else {
         "Streaks are tones and ticks are bounces. However hard the drop, the tones stay put."

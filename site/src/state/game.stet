@@ -1,0 +1,76 @@
+// Which screen the player is on, and the round that they're playing.
+import random
+import ../rules/dealing
+import ../rules/kinds { Kind }
+import ../rules/round { Round }
+import ../rules/streets { Street }
+import ./playback { Clip }
+import ./player
+
+pub table Screen | label: Str {
+  learn          | "Learn"
+  count          | "Count"
+}
+
+pub var screen = Screen.learn
+pub var street = Street.lane
+pub var current: Round? = none
+
+pub live unheard = player.progress.unheard(@street)
+
+// A round waits while the player is on another screen, so they can go and check a coin.
+pub fn show(next: Screen) {
+  if next == @screen { return }
+  @screen = next
+  playback.clear()
+  if next == :count and @current is some(playing) and playing.phase == :looking {
+    playback.lay_out(real_clip(playing))
+  }
+}
+
+pub fn choose(next: Street) {
+  @street = next
+  @current = none
+  playback.clear()
+}
+
+pub fn start() {
+  if not @unheard.is_empty() { return }
+  var rng = random.new(Random.bytes(8).load_le64(0))
+  @current = Round(@street, dealing.deal_round(@street, player.marks, edit rng))
+  hear_handful()
+}
+
+pub fn add(kind: Kind) {
+  if edit @current is some(playing) { playing.add(kind) }
+}
+
+pub fn take_back(place: Int) {
+  if edit @current is some(playing) { playing.take_back(place) }
+}
+
+pub fn look_down() {
+  var playing = @current else return
+  attempt = playing.look_down() else return
+  player.record(attempt)
+  if playing.is_last() { player.record_score(playing.street, playing.score()) }
+  @current = playing
+  hear_handful()
+}
+
+pub fn move_on() {
+  if edit @current is some(playing) { playing.move_on() }
+  hear_handful()
+}
+
+// The handful is heard but not seen until the player has looked down.
+pub fn hear_handful() {
+  playing = @current else return
+  match playing.phase {
+    :listening => playback.play([Clip { cue: :unseen, drops: playing.handful().drops }])
+    :looking => playback.play([real_clip(playing)])
+    :finished => playback.clear()
+  }
+}
+
+fn real_clip(playing: Round) -> Clip { Clip { cue: :real, drops: playing.handful().drops } }

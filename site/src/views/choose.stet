@@ -1,0 +1,74 @@
+// Where the player picks a street, and hears any of its kinds that are new to them.
+import ../rules/dealing { handfuls_in_round }
+import ../rules/kinds { Kind }
+import ../rules/streets { Street }
+import ../state/game
+import ../state/player
+import ./coin { Coin }
+import ./focus
+import ./learn { Card }
+
+table pace(street: Street) -> Str {
+  :lane     => "unhurried"
+  :market   => "brisk"
+  :station  => "quick"
+  :festival => "in a rush"
+}
+
+pub fn start() {
+  game.start()
+  focus.to_heading()
+}
+
+pub view ChooseStreet() {
+  <hgroup>
+    <h2 id="heading" tabindex="-1">"Where will you play?"</h2>
+    <p>"Five passersby will each toss a handful. Keep your eyes up, and list what fell."</p>
+  </hgroup>
+  <div class="cards" role="group" aria-label="Streets">
+    for street in Street.all { <StreetCard street={street}/> }
+  </div>
+  <div class="row">
+    <button class="primary" disabled={not game.unheard.is_empty()} on.click={start()}>
+      "Start busking"
+    </button>
+    if not game.unheard.is_empty() {
+      <span class="muted" role="status">
+        "First hear {game.unheard.size} more from this street."
+      </span>
+    }
+  </div>
+  <Introductions key={game.street} unheard={game.unheard}/>
+}
+
+view StreetCard(street: Street) {
+  <button
+    class="plain street"
+    aria-pressed={street == game.street}
+    aria-label={street.label}
+    aria-describedby="about-{street.name}"
+    on.click={game.choose(street)}
+  >
+    <b>{street.label}</b>
+    <span class="purse">
+      for kind in street.kinds() { <Coin kind={kind}/> }
+    </span>
+    <small id="about-{street.name}">
+      "{street.fewest} to {street.most} things, {pace(street)}"
+      if player.progress.best_scores.get(street) is some(best) {
+        <span class="best">"Best: {best} of {handfuls_in_round}"</span>
+      }
+    </small>
+  </button>
+}
+
+// The cards stay once they've been heard, so that none moves from under the pointer.
+view Introductions(unheard: List<Kind>) {
+  var newcomers = unheard
+
+  if not @newcomers.is_empty() {
+    <div class="cards">
+      for kind in @newcomers { <Card kind={kind}/> }
+    </div>
+  }
+}

@@ -1,0 +1,51 @@
+// The screen where a round is chosen and played.
+import ../rules/round { Round }
+import ../state/game
+import ./choose { ChooseStreet }
+import ./focus
+import ./listen { Listen }
+import ./review { Review }
+
+pub view Count() {
+  if game.current is some(playing) and playing.phase != :finished {
+    <RoundBar playing={playing}/>
+    if playing.phase == :listening {
+      <Listen playing={playing}/>
+    } else {
+      <Review playing={playing}/>
+    }
+  } else {
+    <ChooseStreet/>
+  }
+}
+
+view RoundBar(playing: Round) {
+  <div class="row">
+    <span class="dots" aria-hidden="true">
+      for place in 0..playing.size() {
+        result = playing.attempts.get(place).map(attempt => attempt.is_right())
+        <span
+          class.now={place == playing.place}
+          class.right={result == true}
+          class.wrong={result == false}
+        >
+          if result is some(is_right) {
+            if is_right { "✓" } else { "✕" }
+          }
+        </span>
+      }
+    </span>
+    <span class="where muted">
+      "{playing.street.label}, {playing.place + 1} of {playing.size()}"
+    </span>
+    <button
+      class="ghost small end"
+      on.click={
+        game.choose(playing.street)
+        focus.to_heading()
+      }
+    >
+      "Pack up"
+    </button>
+  </div>
+}

@@ -1,0 +1,91 @@
+import test_tabs { css, open_tab, role, wait }
+import ../helpers { FakeSpeaker, answer, heard, last_played, start_round, worth_of }
+import ../sound/speaker { Speaker }
+
+with test_tabs, Speaker = FakeSpeaker {}
+
+test "a street can't be played until each of its kinds has been heard alone" {
+  tab = open_tab("/")
+  tab.click("Hear the Pip")
+  tab.click("Count by ear →")
+  expect tab.texts(css(".coin-card b")) == ["Tern", "Sol", "Button"]
+  for name in ["Tern", "Sol", "Button"] {
+    expect tab.is_disabled("Start busking")
+    tab.click("Hear the {name}")
+  }
+
+  expect tab.is_enabled("Start busking")
+
+  tab.click("Market Square")
+  expect tab.texts(css(".coin-card b")) == ["Moon", "Washer"]
+  expect tab.is_disabled("Start busking") and tab.is_visible("First hear 2 more from this street.")
+}
+
+test "nothing on any screen shows a handful until the player looks down" {
+  tab = start_round("Station Steps")
+  fell = heard()
+  for screen in ["Count", "Learn", "Count"] {
+    tab.click(screen)
+    wait(2s)
+    expect tab.count(css(".dropped, .trace, .takings")) == 0
+  }
+
+  answer(tab, fell.reversed())
+  wait(4s)
+  expect tab.texts(css("h2")) == ["Spot on!"]
+  expect tab.count(css(".dropped")) == fell.size
+  expect tab.texts(css(".takings b")) == ["{worth_of(fell)} pips"]
+
+  tab.click("Next handful")
+  expect tab.count(css(".dropped, .trace, .takings")) == 0
+}
+
+test "a list adds up as it's made, and things can be taken back" {
+  tab = start_round("Market Square")
+  expect tab.is_disabled("Look down")
+  for name in ["Sol", "Washer", "Tern", "Tern", "Pip"] { tab.click("Add {name}") }
+  expect tab.texts(css(".sum b")) == ["61 pips"]
+  tab.click("Take back Tern, number 3")
+  expect tab.texts(css(".sum b")) == ["56 pips"]
+  for _ in 0..4 { tab.click("Add Moon") }
+  expect tab.is_disabled("Add Pip")
+  expect tab.texts(role(:status)) == ["You make it 96 pips Your list is full."]
+}
+
+test "a half-made list and its handful wait while the player checks a coin" {
+  tab = start_round("Quiet Lane")
+  handful = last_played()
+  tab.click("Add Sol")
+  tab.click("Learn")
+  expect Speaker.stop.calls.size > 0
+  tab.click("Hear the Tern")
+  tab.click("Count")
+  tab.click("Hear it again")
+  expect last_played() == handful and tab.texts(css(".sum b")) == ["50 pips"]
+}
+
+test "the verdict says which way a total is out, and junk has to be right too" {
+  tab = start_round("Market Square")
+  answer(tab, heard() + [:moon])
+  expect tab.texts(css("h2")) == ["10 pips over"]
+
+  tab.click("Next handful")
+  fell = heard()
+  answer(tab, [:washer])
+  expect tab.texts(css("h2")) == ["{worth_of(fell)} pips short"]
+
+  tab.click("Next handful")
+  answer(tab, heard() + [:button])
+  expect tab.texts(css("h2")) == ["Right total, but not what fell"]
+  expect tab.texts(css(".where")) == ["Market Square, 3 of 5"]
+  expect tab.count(css(".dots .wrong")) == 3 and tab.count(css(".dots .right")) == 0
+}
+
+test "packing up stops the sound, and leaves no score" {
+  tab = start_round("Quiet Lane")
+  answer(tab, heard())
+  stops = Speaker.stop.calls.size
+  tab.click("Pack up")
+  expect Speaker.stop.calls.size == stops + 1
+  expect tab.is_focused(role(:heading, "Where will you play?")) and tab.count(css(".best")) == 0
+}
