@@ -7,6 +7,8 @@
   --font-size: 16px;
   --font-heading: "Iowan Old Style", "Palatino Linotype", Palatino, Georgia, serif;
   --background: #140f18;
+  --foreground: #f6f0ea;
+  --sidebar: #231b2a;
   --card: #231b2a;
   --popover: #231b2a;
   --muted: #2f2639;
@@ -19,7 +21,7 @@
   --wrong: #ff9683;
 }
 
-html { background: radial-gradient(70rem 40rem at 25% 0, #2b1d33, #140f18) no-repeat #140f18; }
+html { min-height: 100%; background: radial-gradient(70rem 40rem at 25% 0, #2b1d33, #140f18) no-repeat #140f18; }
 body { background: none; }
 
 .kind-pip { --metal: #e8935f; }
@@ -53,6 +55,8 @@ h3 { font: 600 1.15rem/1.2 var(--font-heading); }
 }
 
 .panel { grid-area: panel; display: grid; grid-template-columns: minmax(0, 1fr); align-content: start; gap: 1.1rem; }
+.panel p { margin-block: 0; }
+.panel hgroup p { margin-top: 0.3rem; }
 .cards { display: grid; grid-template-columns: 1fr 1fr; gap: 0.75rem; }
 #heading { outline: none; }
 .playing { border-color: var(--primary); box-shadow: 0 0 1rem -0.3rem var(--primary); }

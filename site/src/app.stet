@@ -4,7 +4,7 @@ import ./state/game { Screen }
 import ./state/playback
 import ./views/count { Count }
 import ./views/learn { Learn }
-import ./views/prints { LatestPrint }
+import ./views/prints { Prints }
 import ./views/stage { Stage }
 
 with Speaker = WebSpeaker {}
@@ -36,7 +36,7 @@ view Page() {
           :count => <Count/>
         }
       </tabs.Panel>
-      if game.screen == :learn { <LatestPrint/> }
+      <Prints/>
     </main>
   </div>
 }

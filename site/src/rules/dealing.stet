@@ -111,7 +111,7 @@ fn toss(things: [Kind], street: Street, edit rng: Rng) -> List<Drop> {
   var tossed = List<Drop>(), at_ms = first_landing_ms
   for i, kind in things {
     force = rng.between(drops.gentlest, drops.hardest)
-    tossed.push(Drop { kind, at_ms, force, across: strips[i], depth: rng.between(-100, 100) })
+    tossed.push(Drop { kind, at_ms, force, across: strips[i], depth: rng.between(-100, 0) })
     at_ms += street.gap_ms * rng.between(60, 140) / 100
   }
 

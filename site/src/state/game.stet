@@ -4,6 +4,7 @@ import ../rules/dealing
 import ../rules/kinds { Kind }
 import ../rules/round { Round }
 import ../rules/streets { Street }
+import ../rules/version
 import ./playback { Clip }
 import ./player
 
@@ -16,6 +17,13 @@ pub var screen = Screen.learn
 pub var street = Street.lane
 pub var current: Round? = none
 
+// The round, while its latest handful is being looked at.
+pub live reviewed: Round? = if @screen == :count and @current?.phase is some(:looking) {
+  @current
+} else {
+  none
+}
+
 pub live unheard = player.progress.unheard(@street)
 
 // A round waits while the player is on another screen, so they can go and check a coin.
@@ -23,9 +31,7 @@ pub fn show(next: Screen) {
   if next == @screen { return }
   @screen = next
   playback.clear()
-  if next == :count and @current is some(playing) and playing.phase == :looking {
-    playback.lay_out(real_clip(playing))
-  }
+  if @reviewed is some(playing) { playback.lay_out(real_clip(playing)) }
 }
 
 pub fn choose(next: Street) {
@@ -54,8 +60,14 @@ pub fn look_down() {
   attempt = playing.look_down() else return
   player.record(attempt)
   if playing.is_last() { player.record_score(playing.street, playing.score()) }
+  clips: List<Clip> = if attempt.is_right() {
+    [real_clip(playing)]
+  } else {
+    [real_clip(playing), version_clip(playing)]
+  }
+
   @current = playing
-  hear_handful()
+  playback.play(clips)
 }
 
 pub fn move_on() {
@@ -73,4 +85,12 @@ pub fn hear_handful() {
   }
 }
 
-fn real_clip(playing: Round) -> Clip { Clip { cue: :real, drops: playing.handful().drops } }
+pub fn hear_version() {
+  if @reviewed is some(playing) { playback.play([version_clip(playing)]) }
+}
+
+pub fn version_clip(playing: Round) -> Clip {
+  Clip { cue: :yours, drops: version.reenact(playing.handful().drops, playing.listed) }
+}
+
+pub fn real_clip(playing: Round) -> Clip { Clip { cue: :real, drops: playing.handful().drops } }

@@ -1,11 +1,12 @@
 // What's playing, and how far it has got. The pictures follow this clock.
 import ../rules/drops { Drop }
 import ../rules/kinds { Kind }
+import ../rules/mixups { Pair }
 import ../rules/tones
 import ../sound/speaker { Speaker }
 
 // What a clip is of. A handful is `unseen` until the player looks down, and `real` after that.
-pub type Cue = alone(Kind) | unseen | real
+pub type Cue = alone(Kind) | pair(Pair) | unseen | real | yours
 
 pub data Clip { cue: Cue, drops: List<Drop> }
 
@@ -14,15 +15,14 @@ pub var clip: Clip? = none
 pub var ms = 0
 pub var has_no_sound = false
 
-// The cue of the clip that's sounding now.
-pub live sounding: Cue? = if play.running { @clip?.cue } else { none }
-
 // The pictures draw only these, so none of them can give away a handful that's still to be listed.
 pub live visible: List<Drop> = if @clip is some(shown) and shown.cue != :unseen {
   shown.drops
 } else {
   []
 }
+
+pub fn is_playing(cue: Cue) -> Bool { play.running and @clip is some(shown) and shown.cue == cue }
 
 pub fn clear() {
   play.stop()

@@ -2,6 +2,7 @@
 import storage
 import ../rules/drops { Drop, Force }
 import ../rules/kinds { Kind }
+import ../rules/mixups { Pair }
 import ../rules/progress { Progress }
 import ../rules/round { Attempt }
 import ../rules/streets { Street }
@@ -15,6 +16,12 @@ pub live marks = @progress.marks()
 pub fn hear_alone(kind: Kind, force: Force = 80) {
   playback.play([Clip { cue: :alone(kind), drops: [Drop { kind, at_ms: 260, force }] }])
   @saved.change(it => it.hear(kind))
+}
+
+pub fn hear_pair(pair: Pair) {
+  first = Drop { kind: pair.first, at_ms: 260, across: -35 }
+  second = Drop { kind: pair.second, at_ms: 1600, across: 35 }
+  playback.play([Clip { cue: :pair(pair), drops: [first, second] }])
 }
 
 pub fn record(attempt: Attempt) { @saved.change(it => it.record(attempt)) }

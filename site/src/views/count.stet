@@ -23,7 +23,7 @@ view RoundBar(playing: Round) {
   <div class="row">
     <span class="dots" aria-hidden="true">
       for place in 0..playing.size() {
-        result = playing.attempts.get(place).map(attempt => attempt.is_right())
+        result = playing.attempts.get(place)?.is_right()
         <span
           class.now={place == playing.place}
           class.right={result == true}

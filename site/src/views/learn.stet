@@ -68,7 +68,7 @@ pub view Learn() {
 pub view Card(kind: Kind) {
   <button
     class="plain coin-card kind-{kind.name}"
-    class.sounding={playback.sounding == some(:alone(kind))}
+    class.sounding={playback.is_playing(:alone(kind))}
     aria-label="Hear the {kind.label}"
     aria-describedby="about-{kind.name}"
     on.click={hear(kind)}

@@ -17,11 +17,7 @@ pub view Listen(playing: Round) {
 
   <div class="row">
     <h2 id="heading" tabindex="-1">"What fell in the case?"</h2>
-    <button
-      class="end"
-      class.playing={playback.sounding == some(:unseen)}
-      on.click={game.hear_handful()}
-    >
+    <button class="end" class.playing={playback.is_playing(:unseen)} on.click={game.hear_handful()}>
       <Icon name={icons.rotate_ccw}/>"Hear it again"
     </button>
   </div>

@@ -13,7 +13,7 @@ const lying_squash = 0.82
 pub data Pose { x: F64, y: F64, height: F64 = 0.0, squash: F64 = lying_squash, lean: F64 = 0.0 }
 
 pub fn at_rest(drop: Drop) -> Pose {
-  Pose { x: 290.0 + 2.2 * F64(drop.across), y: 248.0 + 0.42 * F64(drop.depth) }
+  Pose { x: 290.0 + 2.2 * F64(drop.across), y: 252.0 + 0.55 * F64(drop.depth) }
 }
 
 // It's none until the drop comes into view.

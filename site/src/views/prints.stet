@@ -1,21 +1,56 @@
 // The voiceprints that go under the stage.
 import ../rules/drops { Drop }
+import ../rules/round { Round }
 import ../rules/tones
-import ../state/playback
+import ../state/game
+import ../state/playback { Clip }
 import ./voiceprint { Voiceprint }
 
 // Every kind alone fits in this time, so their prints share a scale.
 const shortest_span_ms = 3200
 
-pub fn names_of(handful: [Drop]) -> Text { handful.map(drop => drop.kind.label).join(", ") }
+fn names_of(handful: [Drop]) -> Text { handful.map(drop => drop.kind.label).join(", ") }
+
+pub view Prints() {
+  if game.reviewed is some(playing) {
+    <BothPrints playing={playing}/>
+  } else if game.screen != :count or not playback.visible.is_empty() {
+    <LatestPrint/>
+  }
+}
+
+// The two share a scale, so that each mistake is straight under what really fell.
+view BothPrints(playing: Round) {
+  live real = game.real_clip(playing)
+  live yours = game.version_clip(playing)
+  live span_ms = tones.silent_ms(@real.drops + @yours.drops)
+
+  <div class="prints">
+    <Lane clip={@real} span_ms={@span_ms} title="what fell"/>
+    <Lane clip={@yours} span_ms={@span_ms} title="your version"/>
+  </div>
+}
+
+view Lane(clip: Clip, span_ms: Int, title: Str) {
+  <figure class="lane">
+    <Voiceprint
+      drops={clip.drops}
+      span_ms={span_ms}
+      playhead_ms={if playback.is_playing(clip.cue) { playback.ms } else { none }}
+      height={140.0}
+      label="Voiceprint of {title}: {names_of(clip.drops)}"
+    />
+    <figcaption>{title}</figcaption>
+  </figure>
+}
 
 // The print of whatever is in the case.
-pub view LatestPrint() {
+view LatestPrint() {
   <figure class="prints">
     <Voiceprint
       drops={playback.visible}
       span_ms={max(shortest_span_ms, tones.silent_ms(playback.visible))}
-      playhead_ms={if playback.sounding is none { none } else { playback.ms }}
+      playhead_ms={if playback.play.running { playback.ms } else { none }}
       height={200.0}
       label="Voiceprint: {if playback.visible.is_empty() { "nothing yet" } else { names_of(playback.visible) }}"
     />

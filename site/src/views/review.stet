@@ -1,8 +1,13 @@
 // What the player sees once they've looked down.
-import ../rules/kinds
+import icons { Icon }
+import ../rules/kinds { Kind }
+import ../rules/marking { Mark }
+import ../rules/mixups
 import ../rules/round { Attempt, Round }
 import ../state/game
-import ./coin
+import ../state/playback
+import ../state/player
+import ./coin { Coin }
 import ./focus
 
 pub fn move_on() {
@@ -17,15 +22,106 @@ fn verdict(attempt: Attempt) -> Text {
   "{coin.pips(excess.abs())} {if excess > 0 { "over" } else { "short" }}"
 }
 
+fn one(kind: Kind) -> Text { "{if kind == :anchor { "an" } else { "a" }} {kind.label}" }
+
+fn mistake_in(mark: Mark) -> Text {
+  match (mark.fell, mark.listed) {
+    (some(fell), some(listed)) => "You took {one(fell)} for {one(listed)}."
+    (some(fell), none) => "You missed {one(fell)}."
+    (none, some(listed)) => "You listed {one(listed)} too many."
+    (none, none) => panic("every mark is about something")
+  }
+}
+
 pub view Review(playing: Round) {
   attempt = playing.attempts.last() else return
 
   <div class="row">
-    <h2 id="heading" tabindex="-1">{verdict(attempt)}</h2>
-  </div>
-  <div class="row">
-    <button class="primary" on.click={move_on()}>
+    <h2 id="heading" tabindex="-1" class.right={attempt.is_right()}>{verdict(attempt)}</h2>
+    <button class="primary end" on.click={move_on()}>
       if playing.is_last() { "Finish the round" } else { "Next handful" }
     </button>
   </div>
+  <Comparison attempt={attempt}/>
+  if not attempt.is_right() {
+    <ul class="list mistakes">
+      for i, mark in attempt.marks() key i {
+        if not mark.is_right() { <Mistake mark={mark}/> }
+      }
+    </ul>
+  }
+}
+
+// The two lists, lined up so that each name is under the thing that it was meant for.
+view Comparison(attempt: Attempt) {
+  live marks = attempt.marks()
+
+  <div class="comparison">
+    <div class="row real">
+      <button class.playing={playback.is_playing(:real)} on.click={game.hear_handful()}>
+        <Icon name={icons.play}/>"What fell"
+      </button>
+      <b class="end">{coin.pips(kinds.total(attempt.fell))}</b>
+    </div>
+    <ol class="marks">
+      for i, mark in @marks key i {
+        <li class.right={mark.is_right()}>
+          <Slot kind={mark.fell}/>
+          <span
+            class="sign"
+            role="img"
+            aria-label={
+              if mark.is_right() { "was rightly listed as" } else { "was wrongly listed as" }
+            }
+          >
+            <Icon name={if mark.is_right() { icons.check } else { icons.x }}/>
+          </span>
+          <Slot kind={mark.listed}/>
+        </li>
+      }
+    </ol>
+    <div class="row yours">
+      <button class.playing={playback.is_playing(:yours)} on.click={game.hear_version()}>
+        <Icon name={icons.play}/>"Your version"
+      </button>
+      <b class="end">{coin.pips(kinds.total(attempt.listed))}</b>
+    </div>
+  </div>
+}
+
+view Slot(kind: Kind?) {
+  <span class="slot">
+    if kind is some(it) {
+      <Coin kind={it}/>
+      <small>{it.label}</small>
+    } else {
+      <span class="hole"></span>
+      <small>"none"</small>
+    }
+  </span>
+}
+
+view Mistake(mark: Mark) {
+  <li>
+    <span>{mistake_in(mark)}</span>
+    if mixups.pair_in(mark) is some(pair) {
+      <button
+        class="small end"
+        aria-label="Compare {pair.label()}"
+        class.playing={playback.is_playing(:pair(pair))}
+        on.click={player.hear_pair(pair)}
+      >
+        <Icon name={icons.ear}/>"Compare"
+      </button>
+    } else if (if mark.fell is none { mark.listed } else { mark.fell }) is some(kind) {
+      <button
+        class="small end"
+        aria-label="Hear the {kind.label} alone"
+        class.playing={playback.is_playing(:alone(kind))}
+        on.click={player.hear_alone(kind)}
+      >
+        <Icon name={icons.ear}/>"Hear it alone"
+      </button>
+    }
+  </li>
 }

@@ -11,7 +11,9 @@ pub view Stage() {
     </svg>
     if not playback.visible.is_empty() {
       <p class="takings">
-        "In the case " <b>{coin.pips(drops.takings_by(playback.visible, playback.ms))}</b>
+        if playback.clip?.cue is some(:yours) { "Your version " } else { "In the case " } <b>
+          {coin.pips(drops.takings_by(playback.visible, playback.ms))}
+        </b>
       </p>
     }
   </div>

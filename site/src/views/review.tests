@@ -1,0 +1,85 @@
+import test_tabs { css, role, wait }
+import ../helpers { FakeSpeaker, answer, heard, last_played, start_round, worth_of }
+import ../rules/drops { Drop }
+import ../sound/speaker { Speaker }
+
+with test_tabs, Speaker = FakeSpeaker {}
+
+// A kind of Station Steps that isn't among these.
+fn absent_from(fell: [Kind]) -> Kind {
+  Kind.all.first_where(kind => kind.is_coin() and not fell.has(kind))
+    else panic("six coins can't all be in five things")
+}
+
+test "looking down plays the real handful and then the player's, which differs only by their mistake" {
+  tab = start_round("Station Steps")
+  real = last_played()
+  wrong = absent_from(heard())
+  listed = [wrong] + heard()[1..]
+  answer(tab, listed)
+  expect last_played() == real and tab.texts(css(".playing")) == ["What fell"]
+
+  wait(10s)
+  expect last_played() == [Drop { ..real[0], kind: wrong }] + real[1..]
+  expect tab.texts(css(".takings")) == ["Your version {worth_of(listed)} pips"]
+
+  tab.click("What fell")
+  expect last_played() == real
+  tab.click("Your version")
+  expect heard() == listed and tab.texts(css(".playing")) == ["Your version"]
+}
+
+test "the lists are lined up, totaled and printed, and a mix-up can be compared" {
+  tab = start_round("Station Steps")
+  fell = heard()
+  wrong = absent_from(fell)
+  listed = [wrong] + fell[1..]
+  answer(tab, listed)
+
+  expect tab.texts(css(".slot:first-child")) == fell.map(kind => "{kind.label}")
+  expect tab.texts(css(".slot:last-child")) == listed.map(kind => "{kind.label}")
+  expect tab.count(css(".marks .right")) == fell.size - 1
+  expect tab.texts(css(".comparison b")) == ["{worth_of(fell)} pips", "{worth_of(listed)} pips"]
+  expect tab.is_visible(
+    role(:img, "Voiceprint of what fell: {fell.map(it => it.label).join(", ")}")
+  )
+  expect tab.is_visible(
+    role(:img, "Voiceprint of your version: {listed.map(it => it.label).join(", ")}")
+  )
+
+  expect tab.texts(css(".mistakes li > span")) == ["You took {one(fell[0])} for {one(wrong)}."]
+  tab.click(css(".mistakes button"))
+  expect heard().size == 2 and heard().has(wrong) and heard().has(fell[0])
+}
+
+test "what was missed or imagined is named, and can be heard alone" {
+  tab = start_round("Station Steps")
+  answer(tab, heard() + [:anchor])
+  expect tab.texts(css(".mistakes li > span")) == ["You listed an Anchor too many."]
+  tab.click("Hear the Anchor alone")
+  expect heard() == [:anchor]
+
+  tab.click("Next handful")
+  fell = heard()
+  answer(tab, fell[1..])
+  expect tab.texts(css(".mistakes li > span")) == ["You missed {one(fell[0])}."]
+}
+
+test "moving on cuts the review short, so the last handful never plays over the next" {
+  tab = start_round("Quiet Lane")
+  answer(tab, heard() + [:sol])
+  tab.click("Next handful")
+  plays = Speaker.play.calls.size
+  wait(10s)
+  expect Speaker.play.calls.size == plays
+}
+
+test "the real handful is back in the case after a visit to another screen" {
+  tab = start_round("Station Steps")
+  fell = heard()
+  answer(tab, [:button])
+  tab.click("Learn")
+  tab.click("Hear the Sol")
+  tab.click("Count")
+  expect tab.texts(css(".takings")) == ["In the case {worth_of(fell)} pips"]
+}
