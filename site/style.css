@@ -9,6 +9,8 @@
   --background: #140f18;
   --foreground: #f6f0ea;
   --sidebar: #231b2a;
+  --selected: #3a2f46;
+  --primary-text: #f0b94f;
   --card: #231b2a;
   --popover: #231b2a;
   --muted: #2f2639;

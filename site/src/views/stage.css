@@ -18,3 +18,9 @@ svg { display: block; width: 100%; height: auto; }
   font-size: 0.9rem;
 }
 .takings b { margin-inline-start: 0.25rem; color: var(--cream); font: 600 1.2rem var(--font-heading); }
+
+.up { translate: 0 400px; }
+
+@media (prefers-reduced-motion: no-preference) {
+  .view { transition: translate 0.45s ease-in-out; }
+}

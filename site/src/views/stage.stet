@@ -1,20 +1,45 @@
-// The picture of what the busker sees.
+// The picture of what the busker sees. The street is drawn above the case, and the view slides from
+// one to the other.
 import ../rules/drops
+import ../rules/tones
+import ../state/game
 import ../state/playback
 import ./case { Case }
 import ./coin
+import ./people { Passerby }
+import ./street { StreetScene }
 
 pub view Stage() {
+  live has_coins = not playback.visible.is_empty()
+  live is_looking_up = game.screen == :count and not @has_coins
+
   <div class="stage">
-    <svg viewBox="0 0 640 400" role="img" aria-label="The open guitar case">
-      <Case drops={playback.visible} ms={playback.ms}/>
+    <svg
+      viewBox="0 0 640 400"
+      role="img"
+      aria-label={if @is_looking_up { game.street.label } else { "The open guitar case" }}
+    >
+      <g class="view" class.up={@is_looking_up}>
+        <Case drops={playback.visible} ms={playback.ms}/>
+        <g transform="translate(0 -400)">
+          <StreetScene street={game.street}/>
+          if playback.is_playing(:unseen) and game.current is some(playing) {
+            <Passerby
+              number={playing.place + Int(playing.street)}
+              ms={playback.ms}
+              crossing_ms={tones.silent_ms(playing.handful().drops)}
+            />
+          }
+        </g>
+      </g>
     </svg>
-    if not playback.visible.is_empty() {
-      <p class="takings">
-        if playback.clip?.cue is some(:yours) { "Your version " } else { "In the case " } <b>
-          {coin.pips(drops.takings_by(playback.visible, playback.ms))}
-        </b>
-      </p>
-    }
+    if @has_coins { <Takings/> }
   </div>
+}
+
+view Takings() {
+  <p class="takings">
+    if playback.clip?.cue is some(:yours) { "Your version " } else { "In the case " }
+    <b>{coin.pips(drops.takings_by(playback.visible, playback.ms))}</b>
+  </p>
 }

@@ -1,5 +1,5 @@
-import test_tabs { css, open_tab, wait }
-import ../helpers { FakeSpeaker }
+import test_tabs { css, open_tab, role, wait }
+import ../helpers { FakeSpeaker, answer, start_round }
 import ../sound/speaker { Speaker }
 
 with test_tabs, Speaker = FakeSpeaker {}
@@ -16,4 +16,13 @@ test "a coin counts when it lands, and none of its bounces counts again" {
   }
 
   expect tab.attribute(css(".dropped"), "data-kind") == "moon"
+}
+
+test "the busker watches a passerby go by, and sees the case only on looking down" {
+  tab = start_round("Market Square")
+  expect tab.is_visible(role(:img, "Market Square")) and tab.count(css(".passerby")) == 1
+  wait(6s)
+  expect tab.count(css(".passerby")) == 0
+  answer(tab, [:pip])
+  expect tab.is_visible(role(:img, "The open guitar case")) and tab.count(css(".up")) == 0
 }
