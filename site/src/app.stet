@@ -1,3 +1,4 @@
+import widgets/dialog
 import widgets/tabs
 import ./sound/speaker { Speaker, WebSpeaker }
 import ./state/game { Screen }
@@ -5,6 +6,7 @@ import ./state/playback
 import ./views/count { Count }
 import ./views/learn { Learn }
 import ./views/prints { Prints }
+import ./views/record { Record }
 import ./views/stage { Stage }
 
 with Speaker = WebSpeaker {}
@@ -34,9 +36,11 @@ view Page() {
         match game.screen {
           :learn => <Learn/>
           :count => <Count/>
+          :mixups => <Record/>
         }
       </tabs.Panel>
       <Prints/>
     </main>
+    <dialog.ConfirmDialog/>
   </div>
 }

@@ -1,6 +1,9 @@
-import test_tabs { BrowserTab, open_tab }
+import json
+import test_tabs { BrowserTab, open_blank_tab }
 import ./rules/drops { Drop }
 import ./rules/kinds { Kind }
+import ./rules/progress { Progress }
+import ./rules/round { Attempt }
 import ./sound/speaker { Speaker }
 
 // A speaker that makes no sound, so that a test can ask what it was given.
@@ -18,10 +21,16 @@ pub fn last_played() -> List<Drop> {
 // What the player has just heard.
 pub fn heard() -> List<Kind> { drops.kinds_of(last_played()) }
 
-// Opens the page for a player who has heard every kind, and starts a round.
-pub fn start_round(street: Str) -> BrowserTab {
-  tab = open_tab("/")
-  for kind in Kind.all { tab.click("Hear the {kind.label}") }
+// Opens the page for a player who has heard every kind, and has counted these handfuls.
+pub fn open_with_history(recent: [Attempt]) -> BrowserTab {
+  tab = open_blank_tab()
+  tab.store(:local, "progress", json.encode(Progress { heard: Kind.all, recent }))
+  tab.visit("/")
+  tab
+}
+
+pub fn start_round(street: Str, history: List<Attempt> = []) -> BrowserTab {
+  tab = open_with_history(history)
   tab.click("Count")
   tab.click(street)
   tab.click("Start busking")

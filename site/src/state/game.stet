@@ -11,6 +11,7 @@ import ./player
 pub table Screen | label: Str {
   learn          | "Learn"
   count          | "Count"
+  mixups         | "Mix-ups"
 }
 
 pub var screen = Screen.learn

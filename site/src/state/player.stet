@@ -29,3 +29,5 @@ pub fn record(attempt: Attempt) { @saved.change(it => it.record(attempt)) }
 pub fn record_score(street: Street, score: Int) {
   @saved.change(it => it.record_score(street, score))
 }
+
+pub fn forget_mixups() { @saved.change(it => it.recent.clear()) }

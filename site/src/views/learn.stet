@@ -34,7 +34,7 @@ fn choose_toss(choice: Toss) {
   if playback.clip?.cue is some(:alone(kind)) { hear(kind) }
 }
 
-fn go_count() {
+pub fn go_count() {
   game.show(:count)
   focus.to_heading()
 }

@@ -1,0 +1,23 @@
+.matrix { --coin-size: min(1.7rem, 6.4vw); }
+.matrix :global(th), .matrix :global(td) { height: auto; min-width: 0; padding: 2px; text-align: center; }
+.matrix :global(:is(th, td):first-child) { padding-inline-start: 0.4rem; text-align: start; }
+.matrix :global(th) { padding-block: 0.4rem; }
+.matrix :global(th svg), th .hole { display: block; margin: auto; }
+
+.fell { display: flex; align-items: center; gap: 0.4rem; }
+.hole { flex: none; width: var(--coin-size); height: var(--coin-size); scale: 0.75; border: 2px dashed #8b7a9a; border-radius: 50%; }
+
+.tally {
+  --tint: var(--wrong);
+  display: block;
+  border-radius: 6px;
+  background: color-mix(in oklab, var(--tint) var(--share, 0%), transparent);
+  font-weight: 600;
+  line-height: 1.8rem;
+}
+.right { --tint: var(--right); }
+.zero { color: #54485f; font-weight: 400; }
+
+@media (max-width: 30rem) {
+  .name { position: absolute; clip-path: inset(50%); }
+}

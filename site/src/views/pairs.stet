@@ -1,0 +1,53 @@
+// The table of the pairs that the player has confused.
+import fields
+import icons { Icon }
+import extra/data_table
+import ../rules/kinds { Kind }
+import ../rules/mixups { Pair }
+import ../state/playback
+import ../state/player
+import ./coin { Coin }
+
+data PairRow { first: Kind, second: Kind, label: Text, times: Int }
+
+PairRow is fields.Fields
+
+// `confusions` has each pair once for every time that it was confused.
+pub view PairTable(confusions: [Pair]) {
+  live rows = mixups.ranked(confusions).map(pair => PairRow {
+    first: pair.first,
+    second: pair.second,
+    label: pair.label(),
+    times: mixups.times_in(confusions, pair),
+  })
+
+  live columns = [
+    data_table.column("label", "Pair"),
+    data_table.column("times", "Mix-ups"),
+    data_table.actions_column("Compare", width: 64),
+  ]
+  live table = data_table.table(@rows, row => row.label, @columns, is_paged: false)
+
+  <data_table.Table table={@table} label="Pairs you confuse" cards={false} class="pairs">
+    view cell(row, field) {
+      match field {
+        "label" => <span class="pair">
+          <Coin kind={row.first}/><Coin kind={row.second}/><span>{row.label}</span>
+        </span>
+        "times" => "{row.times}"
+        else => <Compare pair={Pair { first: row.first, second: row.second }}/>
+      }
+    }
+  </data_table.Table>
+}
+
+view Compare(pair: Pair) {
+  <button
+    class="icon small"
+    class.playing={playback.is_playing(:pair(pair))}
+    aria-label="Compare {pair.label()}"
+    on.click={player.hear_pair(pair)}
+  >
+    <Icon name={icons.ear}/>
+  </button>
+}

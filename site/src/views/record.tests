@@ -1,0 +1,64 @@
+import test_tabs { css, open_tab, role }
+import ../helpers { FakeSpeaker, heard, open_with_history }
+import ../rules/round { Attempt }
+import ../sound/speaker { Speaker }
+
+with test_tabs, Speaker = FakeSpeaker {}
+
+const history: List<Attempt> = [
+  Attempt { fell: [:pip, :sol], listed: [:clover, :sol] },
+  Attempt { fell: [:clover, :pip, :sol], listed: [:pip, :pip, :sol] },
+  Attempt { fell: [:pip, :anchor], listed: [:clover] },
+  Attempt { fell: [:washer], listed: [:moon, :tern] },
+]
+
+test "a new player is told how to fill the table" {
+  tab = open_tab("/")
+  tab.click("Mix-ups")
+  expect tab.count(role(:table)) == 0
+  tab.click("Count by ear →")
+  expect tab.is_visible("Where will you play?")
+}
+
+test "the tables count each pair both ways, and each cell one way" {
+  tab = open_with_history(history)
+  tab.click("Mix-ups")
+  expect tab.has_text(css("hgroup"), "From your last 4 handfuls.")
+  expect tab.texts(css(".pairs tr:has(.pair)")) == ["Pip and Clover 3", "Moon and Washer 1"]
+  expect tab.texts(css(".matrix tr:has(.fell)")) == [
+    "Pip 1 2 0 0 0 0 0 0 0",
+    "Clover 1 0 0 0 0 0 0 0 0",
+    "Tern 0 0 0 0 0 0 0 0 0",
+    "Moon 0 0 0 0 0 0 0 0 0",
+    "Anchor 0 0 0 0 0 0 0 0 1",
+    "Sol 0 0 0 0 0 2 0 0 0",
+    "Button 0 0 0 0 0 0 0 0 0",
+    "Washer 0 0 0 1 0 0 0 0 0",
+    "Nothing 0 0 1 0 0 0 0 0 0",
+  ]
+  expect tab.texts(css(".matrix th"))[2] == "Listed as Clover"
+  expect tab.texts(css(".tally.right")) == ["1", "2"]
+
+  tab.click("Compare Moon and Washer")
+  expect heard() == [:moon, :washer]
+}
+
+test "a miss alone makes no pair" {
+  tab = open_with_history([Attempt { fell: [:pip, :sol], listed: [:sol] }])
+  tab.click("Mix-ups")
+  expect tab.count(css(".pairs")) == 0 and tab.count(css(".matrix")) == 1
+}
+
+test "mix-ups are forgotten only once the player has confirmed it" {
+  tab = open_with_history(history)
+  tab.click("Mix-ups")
+  tab.click("Forget my mix-ups")
+  tab.click("Cancel")
+  expect tab.count(role(:table)) == 2
+  tab.click("Forget my mix-ups")
+  tab.click("Forget")
+  tab.reload()
+  expect tab.count(css(".new")) == 0
+  tab.click("Mix-ups")
+  expect tab.count(role(:table)) == 0
+}
