@@ -20,6 +20,12 @@ pub fn start() {
   focus.to_heading()
 }
 
+// Leaves any round, and comes back here with this street chosen.
+pub fn go_to(street: Street) {
+  game.choose(street)
+  focus.to_heading()
+}
+
 pub view ChooseStreet() {
   <hgroup>
     <h2 id="heading" tabindex="-1">"Where will you play?"</h2>

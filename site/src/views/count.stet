@@ -2,20 +2,22 @@
 import ../rules/round { Round }
 import ../state/game
 import ./choose { ChooseStreet }
-import ./focus
 import ./listen { Listen }
 import ./review { Review }
+import ./summary { Summary }
 
 pub view Count() {
-  if game.current is some(playing) and playing.phase != :finished {
-    <RoundBar playing={playing}/>
-    if playing.phase == :listening {
-      <Listen playing={playing}/>
-    } else {
-      <Review playing={playing}/>
+  match game.current {
+    none => <ChooseStreet/>
+    some(played) if played.phase == :finished => <Summary played={played}/>
+    some(playing) => {
+      <RoundBar playing={playing}/>
+      if playing.phase == :listening {
+        <Listen playing={playing}/>
+      } else {
+        <Review playing={playing}/>
+      }
     }
-  } else {
-    <ChooseStreet/>
   }
 }
 
@@ -38,14 +40,6 @@ view RoundBar(playing: Round) {
     <span class="where muted">
       "{playing.street.label}, {playing.place + 1} of {playing.size()}"
     </span>
-    <button
-      class="ghost small end"
-      on.click={
-        game.choose(playing.street)
-        focus.to_heading()
-      }
-    >
-      "Pack up"
-    </button>
+    <button class="ghost small end" on.click={choose.go_to(playing.street)}>"Pack up"</button>
   </div>
 }

@@ -1,0 +1,94 @@
+// The end of a round, with what the next one will practice.
+import fields
+import extra/data_table
+import ../rules/dealing { drills_in_round, handfuls_in_round }
+import ../rules/kinds { Kind }
+import ../rules/mixups { Pair }
+import ../rules/round { Attempt, Round }
+import ../rules/streets { Street }
+import ../state/player
+import ./choose
+import ./coin { Coin }
+import ./pairs { PairTable }
+
+// From this score up, the next street is suggested.
+const good_score = 4
+
+pub view Summary(played: Round) {
+  live confusions = mixups.confusions(player.marks, played.street.kinds())
+  live takings = played.attempts.sum(attempt => kinds.total(attempt.fell))
+  live counted = played.attempts.sum(attempt => kinds.total(attempt.listed))
+  live suggested: Street? = if played.score() >= good_score { played.street.next() } else { none }
+
+  <hgroup>
+    <h2 id="heading" tabindex="-1">"{played.score()} of {played.size()} spot on"</h2>
+    <p class="totals">
+      "You took {coin.pips(@takings)} at {played.street.label}, and counted {@counted}."
+    </p>
+  </hgroup>
+  <RoundTable attempts={played.attempts}/>
+  <hgroup>
+    <h3>"Your next round here"</h3>
+    <p class="plan">{plan(@confusions)}</p>
+  </hgroup>
+  if not @confusions.is_empty() { <PairTable confusions={@confusions}/> }
+  <div class="row">
+    <button class.primary={@suggested is none} on.click={choose.start()}>
+      "Play another round"
+    </button>
+    if @suggested is some(next) {
+      <button class="primary" on.click={choose.go_to(next)}>"Move on to {next.label}"</button>
+    } else {
+      <button class="ghost" on.click={choose.go_to(played.street)}>"Change street"</button>
+    }
+  </div>
+}
+
+fn plan(confusions: [Pair]) -> Text {
+  ranked = mixups.ranked(confusions)
+  worst =
+    ranked.first() else return "You have no mix-ups to practice, so it's the luck of the pocket."
+  drills = "{drills_in_round} of its {handfuls_in_round} handfuls will drill"
+  if ranked.size == 1 { return "{drills} {worst.label()}." }
+  "{drills} pairs that you've confused, and {worst.label()} will be one."
+}
+
+data Line { number: Int, real: Int, counted: Int }
+
+Line is fields.Fields
+
+view RoundTable(attempts: [Attempt]) {
+  live lines = List.filled_by(attempts.size, i => Line {
+    number: i + 1,
+    real: kinds.total(attempts[i].fell),
+    counted: kinds.total(attempts[i].listed),
+  })
+
+  live columns = [
+    data_table.column("fell", "What fell", has_data: false),
+    data_table.column("real", "Pips", sortable: false),
+    data_table.column("listed", "Your list", has_data: false),
+    data_table.column("counted", "Pips", sortable: false),
+  ]
+  live table = data_table.table(@lines, line => "{line.number}", @columns, is_paged: false)
+
+  <data_table.Table table={@table} label="This round" cards={false} class="round">
+    view cell(line, field) {
+      attempt = attempts.get(line.number - 1) else return
+      match field {
+        "fell" => <Heap things={attempt.fell}/>
+        "listed" => <Heap things={attempt.marks().filter_map(mark => mark.listed)}/>
+        "real" => "{line.real}"
+        else => <span class={if attempt.is_right() { "right" } else { "wrong" }}>
+          "{line.counted} {if attempt.is_right() { "✓" } else { "✕" }}"
+        </span>
+      }
+    }
+  </data_table.Table>
+}
+
+view Heap(things: [Kind]) {
+  <span class="heap" role="img" aria-label={things.map(kind => kind.label).join(", ")}>
+    for i, kind in things key i { <Coin kind={kind}/> }
+  </span>
+}
