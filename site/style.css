@@ -65,6 +65,11 @@ h3 { font: 600 1.15rem/1.2 var(--font-heading); }
 
 @media (max-width: 56rem) {
   .page { max-width: 40rem; padding: 0.8rem 0.8rem 2rem; gap: 0.7rem; }
-  .board { grid-template: "stage" "panel" "prints" / minmax(0, 1fr); }
+  .board { display: flex; flex-direction: column; align-items: stretch; }
+  .panel { gap: 0.85rem; }
   h1 { font-size: 1.4rem; }
+}
+
+@media (max-width: 30rem) and (min-height: 36rem) {
+  html { scroll-padding-top: calc(47vw + 3rem); }
 }

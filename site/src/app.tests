@@ -16,3 +16,25 @@ test "a browser with no sound is told so" with test_tabs, Speaker = FakeSpeaker 
   tab.click("Hear the Pip")
   expect tab.texts(role(:alert)) == ["This browser can't make sound, and the game needs it."]
 }
+
+test "every screen fits a small phone, with the longest list in it"
+    with test_tabs, Speaker = FakeSpeaker {} {
+  set_time_limit(120s)
+  tab = helpers.start_round("Festival Night")
+  tab.resize(360, 700)
+  for number in 1..=5 {
+    for _ in 0..8 { tab.click("Add Washer") }
+    expect not tab.overflows_horizontally(css("html, .tray"))
+    tab.click("Look down")
+    expect not tab.overflows_horizontally(css("html, .marks"))
+    tab.click(if number < 5 { "Next handful" } else { "Finish the round" })
+  }
+
+  for screen in ["Count", "Mix-ups"] {
+    tab.click(screen)
+    expect not tab.overflows_horizontally(css("html, td, .round, .pairs, .matrix"))
+  }
+
+  tab.click("Learn")
+  expect not tab.overflows_horizontally(css("html, .coin-card"))
+}

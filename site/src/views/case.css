@@ -7,3 +7,8 @@
 .sign { fill: #3d2615; font-family: var(--font-heading); font-style: italic; text-anchor: middle; }
 .ripple { fill: none; stroke: var(--metal); stroke-width: 2; }
 .amount { fill: var(--metal); font: 700 24px var(--font-heading); text-anchor: middle; }
+
+/* A phone's stage is cropped, and would show only a sliver of the sign. */
+@media (max-width: 30rem) and (min-height: 36rem) {
+  .card-sign { display: none; }
+}

@@ -54,7 +54,7 @@ view Lid() {
     <path class="lining" fill="#541126" d={shape}/>
     <path class="piping" d={shape}/>
   </g>
-  <g transform="translate(190 80) rotate(-5)">
+  <g class="card-sign" transform="translate(190 80) rotate(-5)">
     <rect class="shade" x="-73" y="-26" width="152" height="60" rx="3"/>
     <rect fill="#d2ad78" x="-76" y="-31" width="152" height="60" rx="3"/>
     <text class="sign" y="-1" font-size="23">"Thank you!"</text>

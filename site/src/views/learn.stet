@@ -15,10 +15,10 @@ table Toss | label: Str | force: Force {
 
 table description(kind: Kind) -> Str {
   :pip    => "A tiny, high tink that skitters"
-  :clover => "A bright ping with three lazy hops"
+  :clover => "A bright ping and three lazy hops"
   :tern   => "A clear ring that gallops in pairs"
   :moon   => "A shimmer that spins to a whir"
-  :anchor => "A blunt clank that lies straight down"
+  :anchor => "A blunt clank that drops dead"
   :sol    => "A deep bell that rocks slowly"
   :button => "Dry ticks, with no ring at all"
   :washer => "A sour clink, a roll and a buzz"
@@ -43,7 +43,7 @@ pub view Learn() {
   <hgroup>
     <h2>"Meet the coins"</h2>
     <p>
-      "Turn your sound on, and drop each one. Listen to its pitch, and to how it comes to rest."
+      "A good busker knows the takings without looking down. Turn your sound on, and drop each coin to learn its ring and its rattle."
     </p>
   </hgroup>
   <div class="cards">

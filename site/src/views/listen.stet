@@ -16,7 +16,7 @@ pub view Listen(playing: Round) {
   live is_full = playing.listed.size == longest_list
 
   <div class="row">
-    <h2 id="heading" tabindex="-1">"What fell in the case?"</h2>
+    <h2 id="heading" tabindex="-1">"What fell?"</h2>
     <button class="end" class.playing={playback.is_playing(:unseen)} on.click={game.hear_handful()}>
       <Icon name={icons.rotate_ccw}/>"Hear it again"
     </button>

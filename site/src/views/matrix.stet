@@ -21,7 +21,7 @@ fn columns() -> List<Column> {
 }
 
 pub view Matrix(marks: [Mark]) {
-  live table = data_table.table(rows, row => row.name, columns(), is_paged: false)
+  live table = data_table.table(rows, row => row.name, columns())
 
   <data_table.Table
     table={@table}

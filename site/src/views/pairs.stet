@@ -12,6 +12,9 @@ data PairRow { first: Kind, second: Kind, label: Text, times: Int }
 
 PairRow is fields.Fields
 
+// Eight kinds make 28 pairs. A table that isn't paged has fixed columns, which cut names short.
+const one_page = data_table.Query { page_size: 28 }
+
 // `confusions` has each pair once for every time that it was confused.
 pub view PairTable(confusions: [Pair]) {
   live rows = mixups.ranked(confusions).map(pair => PairRow {
@@ -22,11 +25,11 @@ pub view PairTable(confusions: [Pair]) {
   })
 
   live columns = [
-    data_table.column("label", "Pair"),
-    data_table.column("times", "Mix-ups"),
+    data_table.column("label", "Pair", sortable: false),
+    data_table.column("times", "Times", sortable: false),
     data_table.actions_column("Compare", width: 64),
   ]
-  live table = data_table.table(@rows, row => row.label, @columns, is_paged: false)
+  live table = data_table.table(@rows, row => row.label, @columns, query: one_page)
 
   <data_table.Table table={@table} label="Pairs you confuse" cards={false} class="pairs">
     view cell(row, field) {

@@ -24,3 +24,10 @@ svg { display: block; width: 100%; height: auto; }
 @media (prefers-reduced-motion: no-preference) {
   .view { transition: translate 0.45s ease-in-out; }
 }
+
+/* On a phone, the case stays in view while the controls scroll under it. */
+@media (max-width: 30rem) and (min-height: 36rem) {
+  .stage { position: sticky; top: 0; z-index: 5; box-shadow: 0 0.4rem 0.8rem -0.3rem black; }
+  svg { aspect-ratio: 640 / 300; }
+  .takings { inset: 0.3rem 0.3rem auto auto; padding-block: 0; }
+}

@@ -16,6 +16,7 @@ pub view Stage() {
   <div class="stage">
     <svg
       viewBox="0 0 640 400"
+      preserveAspectRatio="xMidYMax slice"
       role="img"
       aria-label={if @is_looking_up { game.street.label } else { "The open guitar case" }}
     >

@@ -70,7 +70,7 @@ view RoundTable(attempts: [Attempt]) {
     data_table.column("listed", "Your list", has_data: false),
     data_table.column("counted", "Pips", sortable: false),
   ]
-  live table = data_table.table(@lines, line => "{line.number}", @columns, is_paged: false)
+  live table = data_table.table(@lines, line => "{line.number}", @columns)
 
   <data_table.Table table={@table} label="This round" cards={false} class="round">
     view cell(line, field) {
