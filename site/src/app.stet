@@ -4,6 +4,7 @@ import ./sound/speaker { Speaker, WebSpeaker }
 import ./state/game { Screen }
 import ./state/playback
 import ./views/count { Count }
+import ./views/keys { KeysButton }
 import ./views/learn { Learn }
 import ./views/prints { Prints }
 import ./views/record { Record }
@@ -12,9 +13,10 @@ import ./views/stage { Stage }
 with Speaker = WebSpeaker {}
 
 view Page() {
-  <div class="page dark">
+  <div class="page dark" on.keydown={keys.press(event)}>
     <header class="masthead">
       <h1>"Count the Busker's Coins"</h1>
+      <KeysButton/>
       <tabs.Tabs
         id="screens"
         aria-label="Screens"

@@ -4,6 +4,7 @@ import ../rules/round { Round }
 import ../rules/tones
 import ../state/game
 import ../state/playback { Clip }
+import ./keys { KeysHint }
 import ./voiceprint { Voiceprint }
 
 // Every kind alone fits in this time, so their prints share a scale.
@@ -16,6 +17,8 @@ pub view Prints() {
     <BothPrints playing={playing}/>
   } else if game.screen != :count or not playback.visible.is_empty() {
     <LatestPrint/>
+  } else if game.current?.phase is some(:listening) {
+    <KeysHint/>
   }
 }
 

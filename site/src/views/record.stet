@@ -25,6 +25,7 @@ action forget() {
 
 pub view Record() {
   live handfuls = player.progress.recent.size
+  live lately = if @handfuls == 1 { "your last handful" } else { "your last {@handfuls} handfuls" }
   live confusions = mixups.confusions(player.marks, Kind.all)
 
   <hgroup>
@@ -33,9 +34,9 @@ pub view Record() {
       if @handfuls == 0 {
         "Nothing yet. Count a few handfuls, and your mix-ups will show up here."
       } else if @confusions.is_empty() {
-        "You've taken nothing for anything else in your last {@handfuls.with_noun("handful", "handfuls")}."
+        "You haven't taken one thing for another in {@lately}."
       } else {
-        "From your last {@handfuls.with_noun("handful", "handfuls")}. The more you confuse a pair, the more you'll hear it."
+        "From {@lately}. The more you confuse a pair, the more you'll hear it."
       }
     </p>
   </hgroup>
