@@ -46,6 +46,7 @@ body { background: none; }
 
 .masthead { display: flex; flex-wrap: wrap; align-items: center; gap: 0.5rem 1.5rem; }
 h1 { margin-inline-end: auto; font-size: 1.75rem; color: var(--cream); }
+.guitar { font-size: 0.9rem; }
 h2 { font: 600 1.6rem/1.2 var(--font-heading); }
 h3 { font: 600 1.15rem/1.2 var(--font-heading); }
 
@@ -67,7 +68,9 @@ h3 { font: 600 1.15rem/1.2 var(--font-heading); }
   .page { max-width: 40rem; padding: 0.8rem 0.8rem 2rem; gap: 0.7rem; }
   .board { display: flex; flex-direction: column; align-items: stretch; }
   .panel { gap: 0.85rem; }
-  h1 { font-size: 1.4rem; }
+  h1 { flex-basis: 100%; font-size: 1.4rem; }
+  .masthead { row-gap: 0; }
+  .guitar { order: 1; margin-inline-start: auto; }
 }
 
 @media (max-width: 30rem) and (min-height: 36rem) {

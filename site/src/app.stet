@@ -17,6 +17,15 @@ view Page() {
     <header class="masthead">
       <h1>"Count the Busker's Coins"</h1>
       <KeysButton/>
+      <label class="guitar">
+        <input
+          type="checkbox"
+          role="switch"
+          checked={playback.is_guitar_on}
+          on.change={playback.set_guitar(checked)}
+        />
+        "Guitar"
+      </label>
       <tabs.Tabs
         id="screens"
         aria-label="Screens"

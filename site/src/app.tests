@@ -1,14 +1,25 @@
 import test_tabs { css, open_tab, role, wait }
 import ./helpers { FakeSpeaker }
 
-test "the real speaker plays one coin after another" with test_tabs {
+test "the real speaker plays one coin after another, over the guitar" with test_tabs {
   tab = open_tab("/")
+  tab.click("Guitar")
   tab.click("Hear the Sol")
   wait(300ms)
   tab.click("Hear the Pip")
   wait(300ms)
   expect tab.count(role(:alert)) == 0
   expect tab.texts(css(".sounding b")) == ["Pip"]
+  tab.click("Guitar")
+}
+
+test "the guitar is off until it's switched on" with test_tabs, Speaker = FakeSpeaker {} {
+  tab = open_tab("/")
+  expect not tab.is_checked("Guitar")
+  tab.click("Guitar")
+  expect tab.is_checked("Guitar")
+  tab.click("Guitar")
+  expect Speaker.set_guitar.calls.map(call => call.args.is_on) == [true, false]
 }
 
 test "a browser with no sound is told so" with test_tabs, Speaker = FakeSpeaker { works: false } {

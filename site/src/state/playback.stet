@@ -14,6 +14,7 @@ pub data Clip { cue: Cue, drops: List<Drop> }
 pub var clip: Clip? = none
 pub var ms = 0
 pub var has_no_sound = false
+pub var is_guitar_on = false
 
 // The pictures draw only these, so none of them can give away a handful that's still to be listed.
 pub live visible: List<Drop> = if @clip is some(shown) and shown.cue != :unseen {
@@ -23,6 +24,11 @@ pub live visible: List<Drop> = if @clip is some(shown) and shown.cue != :unseen 
 }
 
 pub fn is_playing(cue: Cue) -> Bool { play.running and @clip is some(shown) and shown.cue == cue }
+
+pub fn set_guitar(is_on: Bool) {
+  @is_guitar_on = is_on
+  Speaker.set_guitar(is_on)
+}
 
 pub fn clear() {
   play.stop()
