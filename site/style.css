@@ -6,18 +6,16 @@
   --radius: 12px;
   --font-size: 16px;
   --font-heading: "Iowan Old Style", "Palatino Linotype", Palatino, Georgia, serif;
-  --background: #140f18;
-  --foreground: #f6f0ea;
-  --sidebar: #231b2a;
-  --selected: #3a2f46;
-  --primary-text: #f0b94f;
-  --card: #231b2a;
-  --popover: #231b2a;
-  --muted: #2f2639;
-  --secondary: #2f2639;
-  --accent: #3a2f46;
-  --border: #3d3247;
-  --muted-foreground: #b5a9be;
+
+  /* The page is always dark. The light colors are for paper. */
+  --background: light-dark(#fff, #140f18);
+  --card: light-dark(#fff, #231b2a);
+  --popover: light-dark(#fff, #231b2a);
+  --muted: light-dark(#f7f5f8, #2f2639);
+  --secondary: light-dark(#f7f5f8, #2f2639);
+  --accent: light-dark(#f7f5f8, #352b40);
+  --border: light-dark(#ddd8e1, #3d3247);
+  --muted-foreground: light-dark(#5b5163, #b5a9be);
   --cream: #fbe6b8;
   --right: #8fd99a;
   --wrong: #ff9683;
