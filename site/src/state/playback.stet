@@ -23,6 +23,8 @@ pub live visible: List<Drop> = if @clip is some(shown) and shown.cue != :unseen 
   []
 }
 
+// The cue is unwrapped first because, in a page built by Stet 56, `some(:real) == some(:yours)`
+// can come out true.
 pub fn is_playing(cue: Cue) -> Bool { play.running and @clip is some(shown) and shown.cue == cue }
 
 pub fn set_guitar(is_on: Bool) {
