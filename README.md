@@ -33,6 +33,7 @@ than its own landing, and leaves the total on the screen alone, is only tested.
 plays has the kind's own pitches and ring times at every force, with every tone sounded in the same
 balance at every strike. It's also proved that any two kinds' lowest tones are at least 18% apart.
 Turning that score into samples is only tested, by measuring their spectrum at several forces.
+No test hears what the browser then plays, though its pitches were measured once in Chromium.
 
 **Practice favors the pairs that the player has actually confused.** These are proved:
 

@@ -24,6 +24,15 @@ test "a print has its kind's tones at the same heights for any toss, and a tick 
   }
 }
 
+test "a print's coin is over its landing" {
+  tab = open_tab("/")
+  tab.click("Hear the Tern")
+
+  // It lands at 260 ms, so that's 16 + 576 * 260 / 3200 across.
+  expect tab.attribute(css(".trace > g"), "transform") == "translate(62.8 16) scale(0.38)"
+  expect (tab.attribute(css(".ticks"), "d") else "").starts_with("M 62.8 ")
+}
+
 test "the playhead shows only while the sound plays" {
   tab = open_tab("/")
   tab.click("Hear the Pip")

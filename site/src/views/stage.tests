@@ -18,6 +18,15 @@ test "a coin counts when it lands, and none of its bounces counts again" {
   expect tab.attribute(css(".dropped"), "data-kind") == "moon"
 }
 
+test "a coin's worth floats beside it just after it lands" {
+  tab = open_tab("/")
+  tab.click("Hear the Sol")
+  wait(600ms)
+  expect tab.texts(css(".amount")) == ["+50"]
+  wait(700ms)
+  expect tab.count(css(".amount")) == 0
+}
+
 test "the busker watches a passerby go by, and sees the case only on looking down" {
   tab = start_round("Market Square")
   expect tab.is_visible(role(:img, "Market Square")) and tab.count(css(".passerby")) == 1

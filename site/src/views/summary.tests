@@ -16,9 +16,15 @@ fn play_round(tab: BrowserTab, tern_as: Kind) -> List<List<Kind>> {
   handfuls
 }
 
+fn heap_name(tab: BrowserTab, row: Int, column: Int) -> Text {
+  tab.name_of(css(".round tr:nth-child({row} of :has(.heap)) > :nth-child({column}) .heap"))
+}
+
 test "a perfect round is added up, kept as a best score, and leads to the next street" {
   set_time_limit(120s)
-  tab = start_round("Quiet Lane")
+
+  // The lane has no Clovers, so this mix-up isn't one to practice there.
+  tab = start_round("Quiet Lane", history: [Attempt { fell: [:pip], listed: [:clover] }])
   takings = play_round(tab, :tern).sum(worth_of)
   expect tab.texts(css("h2")) == ["5 of 5 spot on"]
   expect tab.texts(css(".totals"))
@@ -46,6 +52,10 @@ test "a pair that's confused in one round is tabled, and fills most of the next"
   expect tab.texts(css(".totals"))
     == ["You took {takings} pips at Festival Night, and counted {takings - 3 * terns.sum()}."]
   for i, row in tab.texts(css(".round tr:has(.heap)")) {
+    names = handfuls[i].map(kind => kind.label).join(", ")
+    expect heap_name(tab, i + 1, 1) == names
+    expect heap_name(tab, i + 1, 3) == names.replace("Tern", "Clover")
+
     real = worth_of(handfuls[i])
     expect row == "{real} {real - 3 * terns[i]} {if terns[i] == 0 { "✓" } else { "✕" }}"
   }
