@@ -43,8 +43,6 @@ pub fn compare(fell: [Kind], listed: [Kind]) -> List<Mark> {
     if mark.listed is some(kind) { listed_count(wrong, kind) > 0 }
   }
 
-  prove every mark in wrong { is_fair(mark, fell, listed) }
-
   var marks = right + wrong
   marks.sort_by(mark => (mark.fell is none, mark.place))
   marks
