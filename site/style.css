@@ -55,10 +55,10 @@ h3 { font: 600 1.15rem/1.2 var(--font-heading); }
   gap: 0.9rem 2rem;
 }
 
-.panel { grid-area: panel; display: grid; grid-template-columns: minmax(0, 1fr); align-content: start; gap: 1.1rem; }
+.panel { grid-area: panel; container-type: inline-size; display: grid; grid-template-columns: minmax(0, 1fr); align-content: start; gap: 1.1rem; }
 .panel p { margin-block: 0; }
 .panel hgroup p { margin-top: 0.3rem; }
-.cards { display: grid; grid-template-columns: 1fr 1fr; gap: 0.75rem; }
+.cards { display: grid; grid-template-columns: repeat(2, minmax(0, 1fr)); gap: 0.75rem; }
 #heading { outline: none; }
 .playing { border-color: var(--primary); box-shadow: 0 0 1rem -0.3rem var(--primary); }
 

@@ -28,11 +28,11 @@ test "a browser with no sound is told so" with test_tabs, Speaker = FakeSpeaker 
   expect tab.texts(role(:alert)) == ["This browser can't make sound, and the game needs it."]
 }
 
-test "every screen fits a small phone, with the longest list in it"
+test "every screen fits a small phone and a narrow window, with the longest list in it"
     with test_tabs, Speaker = FakeSpeaker {} {
   set_time_limit(120s)
   tab = start_round("Festival Night")
-  tab.resize(360, 700)
+  tab.resize(each(360, 900), 700)
   for number in 1..=5 {
     for _ in 0..8 { tab.click("Add Washer") }
     expect not tab.overflows_horizontally(css("html, .tray"))
@@ -46,6 +46,9 @@ test "every screen fits a small phone, with the longest list in it"
     expect not tab.overflows_horizontally(css("html, td, .round, .pairs, .matrix"))
   }
 
+  tab.click("Count")
+  tab.click("Change street")
+  expect not tab.overflows_horizontally(css("html, .street"))
   tab.click("Learn")
   expect not tab.overflows_horizontally(css("html, .coin-card"))
 }

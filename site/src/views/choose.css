@@ -13,5 +13,5 @@
 .street[aria-pressed="true"] { border-color: var(--primary); box-shadow: 0 0 0 1px var(--primary); }
 b { font: 600 1.15rem var(--font-heading); }
 small { display: flex; flex-wrap: wrap; justify-content: space-between; column-gap: 0.5rem; color: var(--muted-foreground); }
-.purse { --coin-size: min(1.6rem, 4.6vw); display: flex; }
+.purse { --coin-size: min(1.6rem, (50cqw - 2.3rem) / 8); display: flex; }
 .best { color: var(--cream); }

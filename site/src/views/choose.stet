@@ -39,9 +39,7 @@ pub view ChooseStreet() {
       "Start busking"
     </button>
     if not game.unheard.is_empty() {
-      <span class="muted" role="status">
-        "First hear {game.unheard.size} more from this street."
-      </span>
+      <span class="muted" role="status">"First hear {game.unheard.size} more, below."</span>
     }
   </div>
   <Introductions key={game.street} unheard={game.unheard}/>

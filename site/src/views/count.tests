@@ -18,7 +18,7 @@ test "a street can't be played until each of its kinds has been heard alone" {
 
   tab.click("Market Square")
   expect tab.texts(css(".coin-card b")) == ["Moon", "Washer"]
-  expect tab.is_disabled("Start busking") and tab.is_visible("First hear 2 more from this street.")
+  expect tab.is_disabled("Start busking") and tab.is_visible("First hear 2 more, below.")
 }
 
 test "nothing on any screen shows a handful until the player looks down" {

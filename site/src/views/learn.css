@@ -28,6 +28,6 @@ small { color: var(--muted-foreground); }
   font-weight: 600;
 }
 
-@media (max-width: 30rem) {
+@container (max-width: 29rem) {
   .coin-card { --coin-size: 2.6rem; gap: 0.45rem; padding: 0.55rem; }
 }

@@ -1,7 +1,7 @@
 .keys { display: grid; grid-template-columns: repeat(4, minmax(0, 1fr)); gap: 0.6rem; }
 .keys:has(> :nth-child(6):last-child) { grid-template-columns: repeat(3, minmax(0, 1fr)); }
 .key {
-  --coin-size: min(3.75rem, 11vw);
+  --coin-size: min(3.75rem, 12cqw);
   position: relative;
   display: grid;
   justify-content: center;
@@ -19,7 +19,7 @@
 .key small { color: var(--metal); }
 
 .tray {
-  --coin-size: min(3.4rem, 10.4vw);
+  --coin-size: min(3.4rem, 11.8cqw);
   display: flex;
   align-items: center;
   justify-content: center;

@@ -1,4 +1,4 @@
-.matrix { --coin-size: min(1.7rem, 6.4vw); }
+.matrix { --coin-size: min(1.7rem, 6.8cqw); }
 .matrix :global(th), .matrix :global(td) { height: auto; min-width: 0; padding: 2px; text-align: center; }
 .matrix :global(:is(th, td):first-child) { padding-inline-start: 0.4rem; text-align: start; }
 .matrix :global(th) { padding-block: 0.4rem; }
@@ -18,6 +18,6 @@
 .right { --tint: var(--right); }
 .zero { color: #54485f; font-weight: 400; }
 
-@media (max-width: 30rem) {
+@container (max-width: 29rem) {
   .name { position: absolute; clip-path: inset(50%); }
 }

@@ -1,8 +1,8 @@
-.heap { --coin-size: min(1.6rem, 4vw); display: flex; }
+.heap { --coin-size: min(1.6rem, 4.3cqw); display: flex; }
 .round :global(td) { height: auto; padding-block: 0.3rem; }
 .right { color: var(--right); }
 .wrong { color: var(--wrong); }
 
-@media (max-width: 30rem) {
+@container (max-width: 32rem) {
   .round :global(:is(th, td)) { padding-inline: 0.35rem; }
 }
