@@ -6,13 +6,24 @@ import ../rules/tones
 import ../sound/speaker { Speaker }
 
 // What a clip is of. A handful is `unseen` until the player looks down, and `real` after that.
-pub type Cue = alone(Kind) | pair(Pair) | unseen | real | yours
+pub type Cue = welcome | alone(Kind) | pair(Pair) | unseen | real | yours
 
 pub data Clip { cue: Cue, drops: List<Drop> }
 
+// The page opens with one of each coin lying in the case.
+const welcome = Clip {
+  cue: :welcome,
+  drops: Kind.all.filter(kind => kind.is_coin()).map(kind => Drop {
+    kind,
+    at_ms: 200 + 550 * Int(kind),
+    across: -80 + 32 * Int(kind),
+    depth: if Int(kind) % 2 == 0 { 35 } else { -45 },
+  }),
+}
+
 // This stays after it has been played, so that its coins go on lying in the case.
-pub var clip: Clip? = none
-pub var ms = 0
+pub var clip: Clip? = welcome
+pub var ms = tones.silent_ms(welcome.drops)
 pub var has_no_sound = false
 pub var is_guitar_on = false
 

@@ -12,6 +12,8 @@ fn tone_height(tab: BrowserTab, number: Int) -> Text {
 
 test "a print has its kind's tones at the same heights for any toss, and a tick for each strike" {
   tab = open_tab("/")
+  tab.click("Count")
+  tab.click("Learn")
   expect tab.is_visible(role(:img, "Voiceprint: nothing yet"))
   tab.click("Hear the Anchor")
   for toss in ["Gently", "Hard"] {

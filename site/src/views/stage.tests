@@ -4,6 +4,12 @@ import ../sound/speaker { Speaker }
 
 with test_tabs, Speaker = FakeSpeaker {}
 
+test "the page opens in silence, with one of each coin in the case" {
+  tab = open_tab("/")
+  expect tab.count(css(".dropped")) == 6 and tab.texts(css(".takings b")) == ["88 pips"]
+  expect Speaker.play.calls.size == 0
+}
+
 test "a coin counts when it lands, and none of its bounces counts again" {
   tab = open_tab("/")
   tab.click("Hear the Moon")
