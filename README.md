@@ -43,8 +43,9 @@ No test hears what the browser then plays, though its pitches were measured once
   street's kinds, then most of the round's handfuls are drills, and one is for a pair that's confused
   the most. A drill has both of its pair in it.
 
-It's only tested that the other drills are shared out in proportion to the mix-ups, that the saved
-handfuls reach the next round, and that the tables show the right numbers.
+It's only tested that marking pairs each wrong name with the nearest coin that's left, that the other
+drills are shared out in proportion to the mix-ups, that the saved handfuls reach the next round, and
+that the tables show the right numbers.
 
 It's also proved that the player's version has just the things that they listed, and that a round
 marks each handful once, against what really fell. That nothing on the screen shows a handful before
