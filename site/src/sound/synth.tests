@@ -57,3 +57,40 @@ test "the loudest list that a player can make doesn't clip" {
 }
 
 expect render([]).left == []
+
+// How much of one pitch there is in both ears together, over a stretch of time.
+fn strength(sound: Stereo, hertz: Int, from_ms: Int, to_ms: Int) -> F64 {
+  (from, to) = (samples_in(from_ms), samples_in(to_ms))
+  level_at(sound.left[from..to], hertz).hypot(level_at(sound.right[from..to], hertz))
+}
+
+fn just_after(drop: Drop, sound: Stereo, hertz: Int) -> F64 {
+  strength(sound, hertz, drop.at_ms + 20, drop.at_ms + 100)
+}
+
+// They land a quarter of the way to either side of the middle.
+fn two_of(kind: Kind, forces: (Int, Int), gap_ms: Int) -> (Drop, Drop) {
+  first = Drop { kind, at_ms: 700, force: forces.0, across: -25 }
+  (first, Drop { kind, at_ms: 700 + gap_ms, force: forces.1, across: 25 })
+}
+
+test "a second Sol brings all four of its tones" {
+  (force, gap_ms) = each((70, 190), (50, 190), (100, 190), (70, 189))
+  (first, second) = two_of(:sol, (90, force), gap_ms)
+  (both, alone) = (render([first, second]), render([second]))
+  for hertz in [587, 1420, 2770, 4980] {
+    expect just_after(second, both, hertz) >= 0.8 * just_after(second, alone, hertz)
+  }
+}
+
+test "a second Moon brings its highest tone" {
+  (first, second) = two_of(:moon, (90, 70), 150)
+  (both, alone) = (render([first, second]), render([second]))
+  expect just_after(second, both, 5430) >= 0.8 * just_after(second, alone, 5430)
+}
+
+test "a second Tern doesn't weaken the ring of the first" {
+  (first, second) = two_of(:tern, (100, 70), 123)
+  (both, first_only) = (render([first, second]), render([first]))
+  expect just_after(second, both, 1810) >= just_after(second, first_only, 1810)
+}
