@@ -1,4 +1,5 @@
 import ../rules/kinds { Kind }
+import ../rules/round
 
 // How much of one pitch there is in the samples, by Goertzel's method.
 fn level_at(samples: [F32], hertz: Int) -> F64 {
@@ -60,7 +61,8 @@ expect render([]).left == []
 
 // How much of one pitch there is in both ears together, over a stretch of time.
 fn strength(sound: Stereo, hertz: Int, from_ms: Int, to_ms: Int) -> F64 {
-  (from, to) = (samples_in(from_ms), samples_in(to_ms))
+  end = sound.left.size  // It's silent after that.
+  (from, to) = (min(samples_in(from_ms), end), min(samples_in(to_ms), end))
   level_at(sound.left[from..to], hertz).hypot(level_at(sound.right[from..to], hertz))
 }
 
@@ -93,4 +95,72 @@ test "a second Tern doesn't weaken the ring of the first" {
   (first, second) = two_of(:tern, (100, 70), 123)
   (both, first_only) = (render([first, second]), render([first]))
   expect just_after(second, both, 1810) >= just_after(second, first_only, 1810)
+}
+
+// A loud handful may be turned down as a whole, so this turns it back up. It goes by a button that
+// it drops first, which has died away before anything else lands. It also checks for clipping.
+fn at_full_volume(handful: [Drop]) -> Stereo {
+  button = Drop { kind: :button }
+  expect handful.all(drop => drop.at_ms >= tones.silent_ms([button]))
+  sound = render([button] + handful)
+  expect sound.left.all(it => it.abs() < 0.86) and sound.right.all(it => it.abs() < 0.86)
+
+  gain = F32(loudest_between(render([button]).left, 0, 20) / loudest_between(sound.left, 0, 20))
+  Stereo { left: sound.left.map(it => it * gain), right: sound.right.map(it => it * gain) }
+}
+
+// The Moon's two close tones are 7 Hz apart.
+const beat_ms = 143
+
+// How strong each of a drop's tones is just after it lands, from the lowest up.
+fn tone_strengths(drop: Drop, sound: Stereo) -> List<F64> {
+  pitches = tones.tones_of(drop.kind).map(tone => tone.hertz)
+  match drop.kind {
+    // The two close tones are judged together, over a whole beat.
+    :moon => {
+      (from_ms, to_ms) = (drop.at_ms + 20, drop.at_ms + 20 + beat_ms)
+      shimmer = strength(sound, 1320, from_ms, to_ms).hypot(strength(sound, 1327, from_ms, to_ms))
+      [shimmer] + pitches[2..].map(hertz => just_after(drop, sound, hertz))
+    }
+
+    // There's next to nothing left of a button after 20 ms.
+    :button => pitches.map(hertz => strength(sound, hertz, drop.at_ms, drop.at_ms + 20))
+    else => pitches.map(hertz => just_after(drop, sound, hertz))
+  }
+}
+
+type Gap = Int where 0 <= it <= 800
+
+data Landing { gap_ms: Gap, force: drops.Force, across: drops.Offset }
+
+type Landings = List<Landing> where 2 <= it.size <= round.longest_list
+
+test "a landing brings each of its tones and weakens none, however many of its kind ring" (
+  landings: Landings,
+) {
+  set_time_limit(120s)
+  kind = each(Kind.all)
+  var handful = List<Drop>(), at_ms = 700
+  for landing in landings {
+    at_ms += landing.gap_ms
+    handful.push(Drop { kind, at_ms, force: landing.force, across: landing.across })
+  }
+
+  last = handful[handful.size - 1]
+  heard = tone_strengths(last, at_full_volume(handful))
+  alone = tone_strengths(last, at_full_volume([last]))
+  without = tone_strengths(last, at_full_volume(handful[..handful.size - 1]))
+  for i in 0..heard.size {
+    expect heard[i] >= 0.8 * alone[i]
+    expect heard[i] >= without[i]
+  }
+}
+
+test "a Moon on top of another still has both of the tones that make it shimmer" {
+  (first, second) = two_of(:moon, (100, 70), 120 + 12 * each(0..12))
+  (both, alone) = (render([first, second]), render([second]))
+  (from_ms, to_ms) = (second.at_ms + 20, second.at_ms + 20 + beat_ms)
+  for hertz in [1320, 1327] {
+    expect strength(both, hertz, from_ms, to_ms) >= 0.8 * strength(alone, hertz, from_ms, to_ms)
+  }
 }
