@@ -164,3 +164,47 @@ test "a Moon on top of another still has both of the tones that make it shimmer"
     expect strength(both, hertz, from_ms, to_ms) >= 0.8 * strength(alone, hertz, from_ms, to_ms)
   }
 }
+
+// What the last drop adds to the left ear, from when it lands.
+fn added_by(last: Drop, others: [Drop]) -> List<F32> {
+  var added = at_full_volume(others + [last]).left
+  for i, sample in at_full_volume(others).left { added[i] -= sample }
+  added[samples_in(last.at_ms)..samples_in(tones.silent_ms([last]))].list()
+}
+
+test "on top of its own kind, a landing is still well above its bounces, anywhere in a beat" {
+  set_time_limit(120s)
+  (first, second) = two_of(each(Kind.all), (100, each(50, 100)), 120 + 12 * each(0..12))
+  added = added_by(second, [first])
+  bounce = samples_in(rattle.strikes(second)[1].at_ms - second.at_ms)
+  expect loudest_between(added, 0, 20) > 1.25 * peak(added[bounce..].map(it => F64(it)))
+}
+
+test "a drop sounds as it does alone, whenever it lands among other kinds" {
+  set_time_limit(120s)
+  kind = each(Kind.all)
+  others = Kind.all.filter(other => other != kind).map(other => Drop { kind: other, at_ms: 700 })
+  alone = render([Drop { kind }]).left
+  added = added_by(Drop { kind, at_ms: each(890, 1230) }, others)
+  expect added.size == alone.size
+  for i, sample in added { expect (sample - alone[i]).abs() < 0.0001 }
+}
+
+// The figures were measured from the Moon that players have learned. The peaks are in thousandths,
+// for each quarter of a beat, so they follow its shimmer and the start of its rattle.
+test "a Moon alone keeps its tones, balance, shimmer and rattle" {
+  (force, strengths, peaks) = each(
+    (50, [770, 508, 446, 202], [230, 85, 66, 76, 137, 67, 55, 72, 65, 52, 45, 48]),
+    (80, [1163, 762, 670, 297], [344, 136, 106, 122, 176, 139, 95, 104, 109, 74, 67, 75]),
+    (100, [1420, 927, 814, 359], [423, 170, 132, 153, 151, 180, 111, 142, 130, 95, 81, 105]),
+  )
+
+  sound = render([Drop { kind: :moon, at_ms: 260, force }])
+  for i, hertz in [1320, 1327, 3560, 5430] {
+    expect strength(sound, hertz, 260, 1260).round() == F64(strengths[i])
+  }
+
+  for i, wanted in peaks {
+    expect (1000.0 * loudest_between(sound.left, 260 + 36 * i, 296 + 36 * i)).round() == F64(wanted)
+  }
+}

@@ -2,6 +2,7 @@ import test_tabs { css, role, wait }
 import ../helpers { FakeSpeaker, answer, heard, last_played, start_round, worth_of }
 import ../rules/drops { Drop }
 import ../sound/speaker { Speaker }
+import ../sound/synth
 
 with test_tabs, Speaker = FakeSpeaker {}
 
@@ -50,6 +51,16 @@ test "the lists are lined up, totaled and printed, and a mix-up can be compared"
   expect tab.texts(css(".mistakes li > span")) == ["You took {one(fell[0])} for {one(wrong)}."]
   tab.click(css(".mistakes button"))
   expect heard().size == 2 and heard().has(wrong) and heard().has(fell[0])
+}
+
+test "a version with eight Sols comes to 400 pips, and doesn't clip" {
+  tab = start_round("Festival Night")
+  answer(tab, List.filled(8, Kind.sol))
+  wait(15s)
+  expect tab.texts(css(".takings")) == ["Your version 400 pips"]
+  expect heard() == List.filled(8, Kind.sol)
+  sound = synth.render(last_played())
+  expect sound.left.all(it => it.abs() < 0.86) and sound.right.all(it => it.abs() < 0.86)
 }
 
 test "what was missed or imagined is named, and can be heard alone" {

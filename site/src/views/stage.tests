@@ -12,6 +12,7 @@ test "the page opens in silence, with one of each coin in the case" {
 
 test "a coin counts when it lands, and none of its bounces counts again" {
   tab = open_tab("/")
+  tab.click(each("Gently", "Firmly", "Hard"))
   tab.click("Hear the Moon")
   wait(200ms)
   expect tab.texts(css(".takings b")) == ["0 pips"]
