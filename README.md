@@ -27,13 +27,20 @@ have landed. That the screens show the right totals is only tested.
 **A bounce never counts as another coin.** A handful has one entry for each thing, and its bounces
 are worked out from that only to be played and drawn. It's proved that every bounce comes after its
 landing, and is struck more weakly than the gentlest landing of any coin. That it also sounds softer
-than its own landing, and leaves the total on the screen alone, is only tested.
+than its own landing, even on top of its own kind, and leaves the total on the screen alone, is only
+tested.
 
 **Each kind keeps its tones however hard it lands.** It's proved that the score which the synthesizer
 plays has the kind's own pitches and ring times at every force, with every tone sounded in the same
 balance at every strike. It's also proved that any two kinds' lowest tones are at least 18% apart.
 Turning that score into samples is only tested, by measuring their spectrum at several forces.
 No test hears what the browser then plays, though its pitches were measured once in Chromium.
+
+**It also keeps them on top of its own kind.** Just after a coin lands, each of its tones is at least
+80% as strong as when that drop is played alone, and no weaker than if it hadn't landed. The Moon's
+two close tones are judged together, over a whole beat. No handful clips, since a loud one is turned
+down as a whole, and close tones of different kinds may beat. All of this is only tested, by measuring
+the samples of up to eight of a kind, at generated gaps, forces and places.
 
 **Practice favors the pairs that the player has actually confused.** These are proved:
 
@@ -63,6 +70,8 @@ and how hard the streets are haven't been judged by ear.
   though either one alone doesn't.
 - Three of a round's five handfuls are drills, and only for pairs that turn up in that street. A drill
   has three of its pair, so swapping the two names can't pass for a right answer.
+- Coins of one kind ring in step. So a second Moon joins the shimmer of the first, wherever that has
+  got to, though its landing still stands out from its bounces.
 - Only the last 30 handfuls count, so a pair leaves practice once it has been learned.
 - A street opens once each of its kinds has been heard alone.
 - What has been heard, those handfuls and the best scores are saved in the browser. A reload ends a

@@ -13,6 +13,9 @@ pub const sample_rate = 44_100
 const flash_level = 1.1
 const flash_fade_ms = 11
 
+// Two tones that are closer than this are heard as one that shimmers.
+const widest_beat_hertz = 20
+
 const tick_level = 0.22
 const tick_ms = 5
 
@@ -27,7 +30,7 @@ pub fn render(handful: [Drop]) -> Stereo {
     // A coin sounds from the side that it lands on, and is as loud wherever that is.
     angle = (1.0 + F64(drop.across) / 200.0) * tau / 8.0
     (to_left, to_right) = (angle.cos(), angle.sin())
-    for i, sample in render_alone(drop) {
+    for i, sample in render_drop(drop, head_start(drop, handful)) {
       left[i] += sample * to_left
       right[i] += sample * to_right
     }
@@ -46,24 +49,43 @@ fn peak(samples: [F64]) -> F64 {
   loudest
 }
 
-fn render_alone(drop: Drop) -> List<F64> {
+// How many samples before this drop the first of its kind lands.
+fn head_start(drop: Drop, handful: [Drop]) -> Int {
+  landings = handful.filter(other => other.kind == drop.kind).map(other => other.at_ms)
+  samples_in(drop.at_ms) - samples_in(landings.min() else panic("a drop is in its own handful"))
+}
+
+// A kind's tones all start at its first landing, and each later drop joins them where they've got
+// to. So coins of one kind ring in step, and can only add to each other.
+fn render_drop(drop: Drop, head_start_size: Int) -> List<F64> {
   var samples = List.filled(samples_in(tones.silent_ms([drop])), 0.0)
-  for partial in tones.partials(drop) { add_partial(edit samples, partial) }
+  lowest = tones.tones_of(drop.kind)[0].hertz
+  for partial in tones.partials(drop) {
+    phase = turn_each_sample(partial.hertz) * F64(head_start_size)
+
+    // A later Moon may land while its two close tones are opposed, and would then be no louder than
+    // its bounces. So its flashes are turned back to a beat that starts at its own landing.
+    beat = if partial.hertz - lowest < widest_beat_hertz { partial.hertz - lowest } else { 0 }
+    add_partial(edit samples, partial, phase, -turn_each_sample(beat) * F64(head_start_size))
+  }
+
   for strike in rattle.strikes(drop) { add_tick(edit samples, strike) }
   fade_out(edit samples)
   samples
 }
 
 // One unbroken sine runs under all the strikes, which only change how loud it is. So no rhythm of
-// bounces can cancel a tone or shift it.
-fn add_partial(edit samples: [F64], partial: Partial) {
-  step = tau * F64(partial.hertz) / F64(sample_rate)
+// bounces can cancel a tone or shift it. It's at `phase` as the drop lands, and the flashes are
+// `flash_lead` ahead of it.
+fn add_partial(edit samples: [F64], partial: Partial, phase: F64, flash_lead: F64) {
+  step = turn_each_sample(partial.hertz)
   (turn_cos, turn_sin) = (step.cos(), step.sin())
+  (lead_cos, lead_sin) = (flash_lead.cos(), flash_lead.sin())
   (ring_kept, flash_kept) =
     (kept_each_sample(partial.fade_ms), kept_each_sample(min(flash_fade_ms, partial.fade_ms)))
 
   // Turning a point round a circle is much cheaper than a call of sin for each sample.
-  var x = 1.0, y = 0.0, ring = 0.0, flash = 0.0
+  var x = phase.cos(), y = phase.sin(), ring = 0.0, flash = 0.0
   for i, pulse in partial.pulses {
     loudness = F64(pulse.loudness) / F64(tones.full_loudness)
     ring = ring.hypot(loudness)
@@ -71,7 +93,7 @@ fn add_partial(edit samples: [F64], partial: Partial) {
 
     end = partial.pulses.get(i + 1).map(next => samples_in(next.at_ms)) else samples.size
     for at in samples_in(pulse.at_ms)..end {
-      samples[at] += (ring + flash) * y
+      samples[at] += ring * y + flash * (x * lead_sin + y * lead_cos)
       (x, y) = (x * turn_cos - y * turn_sin, x * turn_sin + y * turn_cos)
       ring *= ring_kept
       flash *= flash_kept
@@ -94,6 +116,8 @@ fn fade_out(edit samples: [F64]) {
   size = min(samples.size, samples_in(90))
   for i in 0..size { samples[samples.size - 1 - i] *= F64(i) / F64(size) }
 }
+
+fn turn_each_sample(hertz: Int) -> F64 { tau * F64(hertz) / F64(sample_rate) }
 
 fn kept_each_sample(fade_ms: Int) -> F64 { (-1.0 / F64(samples_in(fade_ms))).exp() }
 

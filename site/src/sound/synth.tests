@@ -174,20 +174,24 @@ fn added_by(last: Drop, others: [Drop]) -> List<F32> {
 
 test "on top of its own kind, a landing is still well above its bounces, anywhere in a beat" {
   set_time_limit(120s)
-  (first, second) = two_of(each(Kind.all), (100, each(50, 100)), 120 + 12 * each(0..12))
+  (first, second) = two_of(each(Kind.all), (100, each(50, 75, 100)), 120 + 12 * each(0..12))
   added = added_by(second, [first])
   bounce = samples_in(rattle.strikes(second)[1].at_ms - second.at_ms)
   expect loudest_between(added, 0, 20) > 1.25 * peak(added[bounce..].map(it => F64(it)))
 }
 
+fn sound_alike(a: [F32], b: [F32]) -> Bool {
+  a.size == b.size and List.filled_by(a.size, i => a[i] - b[i]).all(it => it.abs() < 0.0001)
+}
+
 test "a drop sounds as it does alone, whenever it lands among other kinds" {
   set_time_limit(120s)
-  kind = each(Kind.all)
-  others = Kind.all.filter(other => other != kind).map(other => Drop { kind: other, at_ms: 700 })
-  alone = render([Drop { kind }]).left
-  added = added_by(Drop { kind, at_ms: each(890, 1230) }, others)
-  expect added.size == alone.size
-  for i, sample in added { expect (sample - alone[i]).abs() < 0.0001 }
+  drop = Drop { kind: each(Kind.all), at_ms: each(890, 1230) }
+  others = Kind.all.filter(kind => kind != drop.kind).map(kind => Drop { kind, at_ms: 700 })
+  expect sound_alike(added_by(drop, others), added_by(drop, []))
+
+  at_once = render([Drop { ..drop, at_ms: 0 }])
+  expect sound_alike(render([drop]).left[samples_in(drop.at_ms)..], at_once.left)
 }
 
 // The figures were measured from the Moon that players have learned. The peaks are in thousandths,
