@@ -38,9 +38,9 @@ No test hears what the browser then plays, though its pitches were measured once
 
 **It also keeps them on top of its own kind.** Just after a coin lands, each of its tones is at least
 80% as strong as when that drop is played alone, and no weaker than if it hadn't landed. The Moon's
-two close tones are judged together, over a whole beat. No handful clips, since a loud one is turned
-down as a whole, and close tones of different kinds may beat. All of this is only tested, by measuring
-the samples of up to eight of a kind, at generated gaps, forces and places.
+two close tones are judged together, over a whole beat, and close tones of different kinds may beat.
+A loud handful is then turned down as a whole, so that none clips. All of this is only tested, by
+measuring the samples of up to eight of a kind, at generated gaps, forces and places.
 
 **Practice favors the pairs that the player has actually confused.** These are proved:
 
