@@ -48,7 +48,9 @@ measuring the samples of up to eight of a kind, at generated gaps, forces and pl
   taken for another only if the list had too few of the first and too many of the second.
 - A round drills no pair that the marks don't show to be confused. If they show any pair of the
   street's kinds, then most of the round's handfuls are drills, and one is for a pair that's confused
-  the most. A drill has both of its pair in it.
+  the most.
+- A drill has at least three of its pair, with some of each and more of one than of the other. So a
+  list that has their names the wrong way round is never spot on.
 
 It's only tested that marking pairs each wrong name with the nearest coin that's left, that the other
 drills are shared out in proportion to the mix-ups, that the saved handfuls reach the next round, and
@@ -68,8 +70,7 @@ and how hard the streets are haven't been judged by ear.
 - With several mistakes in one list, the page can't know which name was meant for which coin. It pairs
   those that are nearest in order. So a miss and an unrelated extra in one list count as a mix-up,
   though either one alone doesn't.
-- Three of a round's five handfuls are drills, and only for pairs that turn up in that street. A drill
-  has three of its pair, so swapping the two names can't pass for a right answer.
+- Three of a round's five handfuls are drills, and only for pairs that turn up in that street.
 - Coins of one kind ring in step. So a second Moon joins the shimmer of the first, wherever that has
   got to, though its landing still stands out from its bounces.
 - Only the last 30 handfuls count, so a pair leaves practice once it has been learned.

@@ -1,7 +1,7 @@
 // Makes up a round's handfuls, and builds most of them on the pairs that the player has confused.
 import random { Rng }
 import ./drops { Drop, kinds_of }
-import ./kinds { Kind }
+import ./kinds { Kind, count_of }
 import ./marking { Mark }
 import ./mixups { Pair, times_confused }
 import ./streets { Street }
@@ -15,7 +15,8 @@ const first_landing_ms = 700
 // `drill` is the pair that the handful was built on.
 pub data Handful { drops: List<Drop>, drill: Pair? = none }
 
-// It has the street's number of things, only of the street's kinds, and both of any pair it drills.
+// It has the street's number of things, only of the street's kinds, and puts any pair that it
+// drills to the test.
 pub spec fn suits(handful: Handful, street: Street) -> Bool {
   fits(kinds_of(handful.drops), street, handful.drill)
 }
@@ -23,7 +24,27 @@ pub spec fn suits(handful: Handful, street: Street) -> Bool {
 spec fn fits(things: [Kind], street: Street, drill: Pair?) -> Bool {
   street.fewest <= things.size <= street.most
     and (every kind in things { street.kinds().has(kind) })
-    and (if drill is some(pair) { pair.is_among(things) } else { true })
+    and (if drill is some(pair) { puts_to_test(things, pair) } else { true })
+}
+
+// There are at least three of the pair, with some of each, and more of one than of the other.
+spec fn puts_to_test(things: [Kind], pair: Pair) -> Bool {
+  (firsts, seconds) = (count_of(things, pair.first), count_of(things, pair.second))
+  pair.is_among(things) and firsts + seconds >= 3 and firsts != seconds
+}
+
+// Someone who has the pair's names the wrong way round never has a drill spot on, whatever else
+// they list.
+pub proof fn swapped_names_never_pass(
+  handful: Handful,
+  street: Street,
+  pair: Pair,
+  listed: [Kind],
+) {
+  require suits(handful, street) and handful.drill == pair
+  require count_of(listed, pair.first) == count_of(kinds_of(handful.drops), pair.second)
+
+  claim not marking.is_all_right(kinds_of(handful.drops), listed)
 }
 
 pub fn deal_round(street: Street, marks: [Mark], edit rng: Rng) -> List<Handful> {
@@ -81,24 +102,54 @@ fn choose_things(street: Street, drill: Pair?, edit rng: Rng) -> List<Kind> {
   claim fits(result, street, drill)
 
   size = rng.between(street.fewest, street.most)
-  coins = street.kinds().filter(kind => kind.is_coin())
-  junk = street.kinds().filter(kind => not kind.is_coin())
-
-  var things = List<Kind>()
+  var things = List<Kind>(), others = street.kinds()
   if drill is some(pair) {
-    // With just one of each, someone who swapped the two names would still be marked right.
-    things = [pair.first, pair.second, if rng.chance(0.5) { pair.first } else { pair.second }]
+    // With as many of each, someone who swapped the two names would still be marked right. So one
+    // of them comes twice, and the other doesn't come again.
+    (twice, once) = if rng.chance(0.5) {
+      (pair.first, pair.second)
+    } else {
+      (pair.second, pair.first)
+    }
+
+    things = [pair.first, pair.second, twice]
+    others.retain(kind => kind != once)
+  }
+
+  coins = others.filter(kind => kind.is_coin())
+  junk = others.filter(kind => not kind.is_coin())
+  prove every kind in others { street.kinds().has(kind) }
+  prove every kind in coins { others.has(kind) }
+  prove every kind in junk { others.has(kind) }
+  prove if drill is some(pair) {
+    leans(things, others, pair.first, pair.second) or leans(things, others, pair.second, pair.first)
   }
 
   if things.size < size and rng.chance(0.35) { things.push(pick(junk, edit rng)) }
-  while things.size < size { things.push(pick(coins, edit rng)) }
+  while things.size < size {
+    invariant things.size <= street.most
+    invariant every kind in things { street.kinds().has(kind) }
+    invariant if drill is some(pair) {
+      leans(things, others, pair.first, pair.second)
+        or leans(things, others, pair.second, pair.first)
+    }
+
+    things.push(pick(coins, edit rng))
+  }
 
   rng.shuffle(edit things)
   things
 }
 
+// There are more of `twice` than of `once`, and nothing among the others could even that up.
+spec fn leans(things: [Kind], others: [Kind], twice: Kind, once: Kind) -> Bool {
+  count_of(things, twice) >= 2 and count_of(things, once) == 1 and not others.has(once)
+}
+
 fn pick(among: [Kind], edit rng: Rng) -> Kind {
-  rng.choice(among) else panic("every street has coins and junk")
+  claim among.has(result)
+
+  rng.choice(among) else panic("every street has coins and junk to fill up with")
 }
 
 // Each thing lands in a strip of the case that's its own, so that none hides another.

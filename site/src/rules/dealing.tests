@@ -55,3 +55,24 @@ test "right answers, misses and pairs from other streets bring no drills" {
   marks = [mixup(:pip, :pip), mixup(:pip, :clover), Mark { place: 0, fell: :sol, listed: none }]
   expect many_handfuls(:lane, marks).all(handful => handful.drill is none)
 }
+
+test "someone who swaps the two names of a drill is never marked right" {
+  street = each(Street.all)
+  for first in street.kinds() {
+    for second in street.kinds().filter(kind => Int(first) < Int(kind)) {
+      for handful in many_handfuls(street, [mixup(first, second)]) {
+        if handful.drill is none { continue }
+        fell = kinds_of(handful.drops)
+        listed = fell.map(kind => if kind == first {
+          second
+        } else if kind == second {
+          first
+        } else {
+          kind
+        })
+
+        expect not marking.is_all_right(fell, listed)
+      }
+    }
+  }
+}
