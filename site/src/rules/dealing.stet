@@ -9,6 +9,9 @@ import ./streets { Street }
 pub const handfuls_in_round = 5
 pub const drills_in_round = 3
 
+// That's most of the round.
+claim 2 * drills_in_round > handfuls_in_round
+
 // The time that a passerby takes to reach the case.
 const first_landing_ms = 700
 
@@ -47,10 +50,16 @@ pub proof fn swapped_names_never_pass(
   claim not marking.is_all_right(kinds_of(handful.drops), listed)
 }
 
+// No landing hides under the one before it, since they're over a tenth of a second apart.
+pub spec fn lands_in_turn(drops: [Drop]) -> Bool {
+  every i in 1..drops.size { drops[i].at_ms > drops[i - 1].at_ms + 100 }
+}
+
 pub fn deal_round(street: Street, marks: [Mark], edit rng: Rng) -> List<Handful> {
   claim result.size == handfuls_in_round
-  claim every handful in result { suits(handful, street) }
+  claim every handful in result { suits(handful, street) and lands_in_turn(handful.drops) }
   claim favors_mixups(result.map(handful => handful.drill), street, marks)
+  claim never panics
 
   drills = choose_drills(street, marks, edit rng)
   var handfuls = List<Handful>()
@@ -64,8 +73,8 @@ pub fn deal_round(street: Street, marks: [Mark], edit rng: Rng) -> List<Handful>
 }
 
 // Nothing is drilled unless the player has confused it. If they have confused any of the street's
-// pairs, then most of the handfuls are drills, and one drills a pair that's confused at least as
-// often.
+// pairs, then the promised number of handfuls are drills, and one drills a pair that's confused at
+// least as often.
 pub spec fn favors_mixups(drills: [Pair?], street: Street, marks: [Mark]) -> Bool {
   (every drill in drills {
     if drill is some(pair) {
@@ -76,7 +85,7 @@ pub spec fn favors_mixups(drills: [Pair?], street: Street, marks: [Mark]) -> Boo
   })
     and every pair: Pair {
       if pair.is_among(street.kinds()) and times_confused(marks, pair) > 0 {
-        2 * drills.count(drill => drill is not none) > drills.size and any drill in drills {
+        drills.count(drill => drill is not none) == drills_in_round and any drill in drills {
           drill is some(worst) and times_confused(marks, worst) >= times_confused(marks, pair)
         }
       } else {
@@ -155,6 +164,7 @@ fn pick(among: [Kind], edit rng: Rng) -> Kind {
 // Each thing lands in a strip of the case that's its own, so that none hides another.
 fn toss(things: [Kind], street: Street, edit rng: Rng) -> List<Drop> {
   claim kinds_of(result) == things
+  claim lands_in_turn(result)
 
   var strips = List.filled_by(things.size, i => (200 * i + 100) / things.size - 100)
   rng.shuffle(edit strips)
