@@ -140,9 +140,13 @@ fn nearest(drops: [Loose], names: [Loose], must_be_alike: Bool) -> (Size, Size)?
   best
 }
 
+pub spec fn has_same_kinds(fell: [Kind], listed: [Kind]) -> Bool {
+  every kind: Kind { count_of(listed, kind) == count_of(fell, kind) }
+}
+
 // Whether the list has just what fell, in any order.
 pub fn is_all_right(fell: [Kind], listed: [Kind]) -> Bool {
-  claim result == every kind: Kind { count_of(listed, kind) == count_of(fell, kind) }
+  claim result == has_same_kinds(fell, listed)
 
   Kind.all.all(kind => count_of(listed, kind) == count_of(fell, kind))
 }

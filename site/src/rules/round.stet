@@ -32,6 +32,10 @@ pub type Round {
 }
   claim @place < @handfuls.size
 
+  // Every handful can be listed in full, and a round isn't over until its last one.
+  claim every handful in @handfuls { handful.drops.size <= longest_list }
+  claim if @phase == :finished { @place == @handfuls.size - 1 }
+
   // Each handful that the player has looked at is marked once, against what really fell.
   claim @attempts.size == @place + (if @phase == :listening { 0 } else { 1 })
   claim every i in 0..@attempts.size { @attempts[i].fell == kinds_of(@handfuls[i].drops) }
@@ -41,6 +45,9 @@ pub type Round {
 
 pub fn Round.new(street: Street, take handfuls: List<Handful>) -> Round {
   require handfuls.size > 0
+  proved require every handful in handfuls { handful.drops.size <= longest_list }
+  claim result.street == street and result.handfuls == handfuls
+  claim result.place == 0 and result.phase == :listening and result.listed == []
 
   Round { street, handfuls }
 }
@@ -51,13 +58,30 @@ pub fn Round.handful(self) -> Handful { @handfuls[@place] }
 
 pub fn Round.is_last(self) -> Bool { @place == @handfuls.size - 1 }
 
-pub fn Round.score(self) -> Int { @attempts.count(attempt => attempt.is_right()) }
+pub fn Round.score(self) -> Int {
+  claim result == @attempts.count(attempt => marking.has_same_kinds(attempt.fell, attempt.listed))
+
+  @attempts.count(attempt => attempt.is_right())
+}
 
 pub fn Round.add(edit self, kind: Kind) {
+  claim if old @phase == :listening and old @listed.size < longest_list {
+    @listed == old @listed + [kind] and identical(self, Round { ..old self, listed: @listed })
+  } else {
+    identical(self, old self)
+  }
+
   if @phase == :listening and @listed.size < longest_list { @listed.push(kind) }
 }
 
 pub fn Round.take_back(edit self, place: Int) {
+  claim if old @phase == :listening and 0 <= place < old @listed.size {
+    @listed == (old @listed)[..place] + (old @listed)[place + 1..]
+      and identical(self, Round { ..old self, listed: @listed })
+  } else {
+    identical(self, old self)
+  }
+
   if @phase == :listening and 0 <= place < @listed.size { _ = @listed.remove(place) }
 }
 
@@ -66,9 +90,12 @@ pub fn Round.look_down(edit self) -> Attempt? {
   claim (result is not none) == (old @phase == :listening and old @listed.size > 0)
   claim if result is some(attempt) {
     @attempts == old @attempts + [attempt]
+      and identical(self, Round { ..old self, phase: :looking, attempts: @attempts })
   } else {
     identical(self, old self)
   }
+
+  claim never panics
 
   if @phase != :listening or @listed.is_empty() { return none }
   attempt = Attempt { fell: kinds_of(@handfuls[@place].drops), listed: @listed }
@@ -78,6 +105,15 @@ pub fn Round.look_down(edit self) -> Attempt? {
 }
 
 pub fn Round.move_on(edit self) {
+  spec before = old self
+  claim if before.phase != :looking {
+    identical(self, before)
+  } else if before.place + 1 == before.handfuls.size {
+    identical(self, Round { ..before, phase: :finished })
+  } else {
+    identical(self, Round { ..before, place: before.place + 1, phase: :listening, listed: [] })
+  }
+
   if @phase != :looking { return }
   if @is_last() {
     @phase = :finished
