@@ -2,6 +2,8 @@
 // only helps to tell which wrong name was meant for which coin.
 import ./kinds { Kind, count_of }
 
+part proofs/marking
+
 // One thing that fell, and what the player took it for. `listed` is none if they missed it, and
 // `fell` is none if they imagined it. `place` is its place in the handful, or else in their list.
 pub data Mark { place: Size, fell: Kind?, listed: Kind? }
@@ -21,12 +23,25 @@ pub spec fn is_fair(mark: Mark, fell: [Kind], listed: [Kind]) -> Bool {
   mark.is_right() or (is_short(mark.fell, fell, listed) and is_short(mark.listed, listed, fell))
 }
 
-// Returns the marks in the order that things fell, and then those for what was imagined.
+// The marks are in the order that things fell, and then come those for what was imagined.
+pub spec fn follows(marks: [Mark], fell: [Kind]) -> Bool {
+  marks.size >= fell.size
+    and (every i in 0..fell.size { marks[i].place == i and marks[i].fell == fell[i] })
+    and every i in fell.size..marks.size { marks[i].fell is none }
+}
+
 pub fn compare(fell: [Kind], listed: [Kind]) -> List<Mark> {
   // Each thing that fell is in just one mark, and so is each thing that was listed.
   claim every kind: Kind { fell_count(result, kind) == count_of(fell, kind) }
   claim every kind: Kind { listed_count(result, kind) == count_of(listed, kind) }
   claim every mark in result { is_fair(mark, fell, listed) }
+  claim every mark in result { mark.fell is not none or mark.listed is not none }
+  claim follows(result, fell)
+
+  // A right list is never marked wrong, in whatever order it was made.
+  claim if has_same_kinds(fell, listed) {
+    every mark in result { mark.is_right() }
+  }
 
   var drops = loosen(fell), names = loosen(listed)
   right = pair_alike(edit drops, edit names)
@@ -44,7 +59,9 @@ pub fn compare(fell: [Kind], listed: [Kind]) -> List<Mark> {
   }
 
   var marks = right + wrong
+  prove every spot: Spot { marks_at(marks, spot) == things_at(fell, spot) }
   marks.sort_by(mark => (mark.fell is none, mark.place))
+  proof sorted_marks_follow(marks, fell)
   marks
 }
 
@@ -56,6 +73,7 @@ spec fn loose_count(loose: [Loose], kind: Kind) -> Int { loose.count(it => it.ki
 
 fn loosen(kinds: [Kind]) -> List<Loose> {
   claim every kind: Kind { loose_count(result, kind) == count_of(kinds, kind) }
+  claim every spot: Spot { loose_at(result, spot) == things_at(kinds, spot) }
 
   var loose = List<Loose>()
   for place, kind in kinds {
@@ -67,7 +85,7 @@ fn loosen(kinds: [Kind]) -> List<Loose> {
 
 // Takes out each drop that has a name of its own kind, with that name.
 fn pair_alike(edit drops: List<Loose>, edit names: List<Loose>) -> List<Mark> {
-  claim every mark in result { mark.is_right() }
+  claim every mark in result { mark.is_right() and mark.fell is not none }
   claim every drop in drops {
     every name in names { drop.kind != name.kind }
   }
@@ -76,6 +94,10 @@ fn pair_alike(edit drops: List<Loose>, edit names: List<Loose>) -> List<Mark> {
     fell_count(result, kind) + loose_count(drops, kind) == loose_count(old drops, kind)
       and listed_count(result, kind) + loose_count(names, kind) == loose_count(old names, kind)
       and fell_count(result, kind) == listed_count(result, kind)
+  }
+
+  claim every spot: Spot {
+    marks_at(result, spot) + loose_at(drops, spot) == loose_at(old drops, spot)
   }
 
   var marks = List<Mark>()
@@ -95,11 +117,18 @@ fn pair_rest(all_drops: [Loose], all_names: [Loose]) -> List<Mark> {
       and listed_count(result, kind) == loose_count(all_names, kind)
   }
 
+  claim every spot: Spot { marks_at(result, spot) == loose_at(all_drops, spot) }
+  claim every mark in result { mark.fell is not none or mark.listed is not none }
+
   var drops = all_drops.list(), names = all_names.list(), marks = List<Mark>()
   loop {
     invariant every kind: Kind {
       fell_count(marks, kind) + loose_count(drops, kind) == loose_count(all_drops, kind)
         and listed_count(marks, kind) + loose_count(names, kind) == loose_count(all_names, kind)
+    }
+
+    invariant every spot: Spot {
+      marks_at(marks, spot) + loose_at(drops, spot) == loose_at(all_drops, spot)
     }
 
     if nearest(drops, names, must_be_alike: false) is some((i, j)) {

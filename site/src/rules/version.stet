@@ -10,11 +10,26 @@ const extra_gap_ms = 380
 pub fn reenact(real: [Drop], listed: [Kind]) -> List<Drop> {
   claim every kind: Kind { count_of(kinds_of(result), kind) == count_of(listed, kind) }
 
+  // A right list sounds just like the real handful, in whatever order it was made.
+  claim if marking.has_same_kinds(kinds_of(real), listed) { result == real }
+
+  // A name that was meant for a real drop changes nothing about it but its kind.
+  spec marked = marking.compare(kinds_of(real), listed)
+  claim every i in 0..real.size {
+    if marked[i].listed is some(named) { result.has(Drop { ..real[i], kind: named }) }
+  }
+
   marks = marking.compare(kinds_of(real), listed)
   var version = List<Drop>()
   for at, mark in marks {
     invariant every kind: Kind {
       count_of(kinds_of(version), kind) == marking.listed_count(marks[..at], kind)
+    }
+
+    invariant if marking.has_same_kinds(kinds_of(real), listed) { version == real[..at] }
+
+    invariant every i in 0..min(at, real.size) {
+      if marks[i].listed is some(kind) { version.has(Drop { ..real[i], kind }) }
     }
 
     named = mark.listed else continue
