@@ -53,9 +53,19 @@ pub fn ranked(pairs: [Pair]) -> List<Pair> {
   claim every pair in result { pairs.has(pair) }
   claim every pair in pairs { result.has(pair) }
   claim every pair in pairs { times_in(pairs, pair) <= times_in(pairs, result[0]) }
+  claim every later in 0..result.size {
+    every earlier in 0..later {
+      result[earlier] != result[later]
+        and times_in(pairs, result[earlier]) >= times_in(pairs, result[later])
+    }
+  }
 
   var distinct = List<Pair>()
   for pair in reverse pairs {
+    invariant every later in 0..distinct.size {
+      every earlier in 0..later { distinct[earlier] != distinct[later] }
+    }
+
     if not distinct.has(pair) { distinct.push(pair) }
   }
 

@@ -1,7 +1,8 @@
 // What the page remembers about its player.
 import json { Json }
 import ./kinds { Kind }
-import ./marking { Mark }
+import ./marking { Mark, is_short }
+import ./mixups { Pair }
 import ./round { Attempt }
 import ./streets { Street }
 
@@ -59,4 +60,27 @@ pub fn Progress.record_score(edit self, street: Street, score: Int) {
   @best_scores[street] = max(score, @best_scores.get(street) else 0)
 }
 
-pub fn Progress.marks(self) -> List<Mark> { @recent.flat_map(attempt => attempt.marks()) }
+// The list had too few of one of the pair, and too many of the other.
+spec fn trades(attempt: Attempt, pair: Pair) -> Bool {
+  (fell, listed) = (attempt.fell, attempt.listed)
+  (is_short(pair.first, fell, listed) and is_short(pair.second, listed, fell))
+    or (is_short(pair.second, fell, listed) and is_short(pair.first, listed, fell))
+}
+
+pub fn Progress.marks(self) -> List<Mark> {
+  // Each handful that's remembered is counted, and counted once.
+  claim every kind: Kind {
+    marking.fell_count(result, kind) == @recent.sum(attempt => kinds.count_of(attempt.fell, kind))
+      and marking.listed_count(result, kind)
+        == @recent.sum(attempt => kinds.count_of(attempt.listed, kind))
+  }
+
+  // Nobody is told that they confuse a pair, or drilled on it, unless one of their lists shows it.
+  claim every pair: Pair {
+    if mixups.times_confused(result, pair) > 0 {
+      any attempt in @recent { trades(attempt, pair) }
+    }
+  }
+
+  @recent.flat_map(attempt => attempt.marks())
+}
