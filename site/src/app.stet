@@ -1,5 +1,7 @@
 import widgets/dialog
 import widgets/tabs
+import ./rules/clips { Clip }
+import ./rules/round { Round }
 import ./sound/speaker { Speaker, WebSpeaker }
 import ./state/game { Screen }
 import ./state/playback
@@ -11,6 +13,11 @@ import ./views/record { Record }
 import ./views/stage { Stage }
 
 with Speaker = WebSpeaker {}
+
+// Until the player looks down, a handful's drops go only to the speaker. No view can get them by
+// asking for the sound, or by looking down on a copy of the round.
+claim never uses Clip.audible except [playback.send_to_speaker]
+claim never uses Round.look_down except [game.look_down]
 
 view Page() {
   <div class="page dark" on.keydown={keys.press(event)}>

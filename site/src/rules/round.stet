@@ -1,10 +1,12 @@
 // A round goes through its handfuls in turn. For each, the player makes a list and then looks down.
 import json { Json }
+import ./clips { Clip }
 import ./dealing { Handful }
 import ./drops { kinds_of }
 import ./kinds { Kind }
 import ./marking { Mark }
 import ./streets { Street }
+import ./version
 
 // This leaves room to list a couple more things than any handful has.
 pub const longest_list = 8
@@ -54,7 +56,28 @@ pub fn Round.new(street: Street, take handfuls: List<Handful>) -> Round {
 
 pub fn Round.size(self) -> Size { @handfuls.size }
 
-pub fn Round.handful(self) -> Handful { @handfuls[@place] }
+// The handful that's being counted. This is the only way to get at one before it has been marked.
+pub fn Round.real_clip(self) -> Clip {
+  spec fell = @handfuls[@place].drops
+  claim result.audible() == fell
+  claim if @phase == :listening { result.visible() == [] } else { result.visible() == fell }
+
+  Clip(if @phase == :listening { :unseen } else { :real }, @handfuls[@place].drops)
+}
+
+// The player's version borrows the real handful's times and places, so it waits for their look too.
+pub fn Round.version_clip(self) -> Clip {
+  claim if @phase == :listening {
+    result.audible() == []
+  } else {
+    result.audible() == version.reenact(@handfuls[@place].drops, @listed)
+  }
+
+  Clip(
+    :yours,
+    if @phase == :listening { [] } else { version.reenact(@handfuls[@place].drops, @listed) },
+  )
+}
 
 pub fn Round.is_last(self) -> Bool { @place == @handfuls.size - 1 }
 

@@ -1,11 +1,11 @@
 // Which screen the player is on, and the round that they're playing.
 import random
+import ../rules/clips { Clip }
 import ../rules/dealing
 import ../rules/kinds { Kind }
 import ../rules/round { Round }
 import ../rules/streets { Street }
-import ../rules/version
-import ./playback { Clip }
+import ./playback
 import ./player
 
 pub table Screen | label: Str {
@@ -27,12 +27,17 @@ pub live reviewed: Round? = if @screen == :count and @current?.phase is some(:lo
 
 pub live unheard = player.progress.unheard(@street)
 
+// While the player makes a list, the case is empty, with nothing left in it from an earlier clip.
+tested claim if @screen == :count and @current?.phase is some(:listening) {
+  playback.visible.is_empty()
+}
+
 // A round waits while the player is on another screen, so they can go and check a coin.
 pub fn show(next: Screen) {
   if next == @screen { return }
   @screen = next
   playback.clear()
-  if @reviewed is some(playing) { playback.lay_out(real_clip(playing)) }
+  if @reviewed is some(playing) { playback.lay_out(playing.real_clip()) }
 }
 
 pub fn choose(next: Street) {
@@ -62,9 +67,9 @@ pub fn look_down() {
   player.record(attempt)
   if playing.is_last() { player.record_score(playing.street, playing.score()) }
   clips: List<Clip> = if attempt.is_right() {
-    [real_clip(playing)]
+    [playing.real_clip()]
   } else {
-    [real_clip(playing), version_clip(playing)]
+    [playing.real_clip(), playing.version_clip()]
   }
 
   @current = playing
@@ -76,22 +81,11 @@ pub fn move_on() {
   hear_handful()
 }
 
-// The handful is heard but not seen until the player has looked down.
 pub fn hear_handful() {
   playing = @current else return
-  match playing.phase {
-    :listening => playback.play([Clip { cue: :unseen, drops: playing.handful().drops }])
-    :looking => playback.play([real_clip(playing)])
-    :finished => playback.clear()
-  }
+  if playing.phase == :finished { playback.clear() } else { playback.play([playing.real_clip()]) }
 }
 
 pub fn hear_version() {
-  if @reviewed is some(playing) { playback.play([version_clip(playing)]) }
+  if @reviewed is some(playing) { playback.play([playing.version_clip()]) }
 }
-
-pub fn version_clip(playing: Round) -> Clip {
-  Clip { cue: :yours, drops: version.reenact(playing.handful().drops, playing.listed) }
-}
-
-pub fn real_clip(playing: Round) -> Clip { Clip { cue: :real, drops: playing.handful().drops } }

@@ -1,12 +1,13 @@
 // The player's progress, which is kept in their browser.
 import storage
+import ../rules/clips { Clip }
 import ../rules/drops { Drop, Force }
 import ../rules/kinds { Kind }
 import ../rules/mixups { Pair }
 import ../rules/progress { Progress }
 import ../rules/round { Attempt }
 import ../rules/streets { Street }
-import ./playback { Clip }
+import ./playback
 
 live saved = storage.slot("progress", Progress {})
 
@@ -14,14 +15,14 @@ pub live progress = @saved.value
 pub live marks = @progress.marks()
 
 pub fn hear_alone(kind: Kind, force: Force = 80) {
-  playback.play([Clip { cue: :alone(kind), drops: [Drop { kind, at_ms: 260, force }] }])
+  playback.play([Clip(:alone(kind), [Drop { kind, at_ms: 260, force }])])
   @saved.change(it => it.hear(kind))
 }
 
 pub fn hear_pair(pair: Pair) {
   first = Drop { kind: pair.first, at_ms: 260, across: -35 }
   second = Drop { kind: pair.second, at_ms: 1600, across: 35 }
-  playback.play([Clip { cue: :pair(pair), drops: [first, second] }])
+  playback.play([Clip(:pair(pair), [first, second])])
 }
 
 pub fn record(attempt: Attempt) { @saved.change(it => it.record(attempt)) }

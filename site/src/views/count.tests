@@ -1,4 +1,4 @@
-import test_tabs { css, open_tab, role, wait }
+import test_tabs { BrowserTab, css, open_tab, role, wait }
 import ../helpers { FakeSpeaker, answer, heard, last_played, start_round, worth_of }
 import ../sound/speaker { Speaker }
 
@@ -38,6 +38,35 @@ test "nothing on any screen shows a handful until the player looks down" {
 
   tab.click("Next handful")
   expect tab.count(css(".dropped, .trace, .takings")) == 0
+}
+
+// The words on the page and how much is drawn, at each stage of making a list.
+fn seen_while_listing(tab: BrowserTab) -> List<(Text, Int)> {
+  var seen = List<(Text, Int)>()
+  for step in ["Hear it again", "Add Sol", "Learn", "Mix-ups", "Count"] {
+    tab.click(step)
+    for time in [800ms, 8s] {
+      wait(time)
+      seen.push((tab.screen(), tab.count(css("body *"))))
+    }
+  }
+
+  seen
+}
+
+test "the page looks the same whatever fell, until the player looks down" {
+  set_time_limit(120s)
+  tab = start_round("Festival Night")
+  tab.set_frame_rate(4)
+  (first_size, first_seen) = (heard().size, seen_while_listing(tab))
+  first_worth = worth_of(heard())
+
+  while heard().size == first_size or worth_of(heard()) == first_worth {
+    tab.click("Pack up")
+    tab.click("Start busking")
+  }
+
+  expect seen_while_listing(tab) == first_seen
 }
 
 test "a list adds up as it's made, and things can be taken back" {

@@ -1,9 +1,10 @@
 // The voiceprints that go under the stage.
+import ../rules/clips { Clip }
 import ../rules/drops { Drop }
 import ../rules/round { Round }
 import ../rules/tones
 import ../state/game
-import ../state/playback { Clip }
+import ../state/playback
 import ./keys { KeysHint }
 import ./voiceprint { Voiceprint }
 
@@ -24,9 +25,9 @@ pub view Prints() {
 
 // The two share a scale, so that each mistake is straight under what really fell.
 view BothPrints(playing: Round) {
-  live real = game.real_clip(playing)
-  live yours = game.version_clip(playing)
-  live span_ms = tones.silent_ms(@real.drops + @yours.drops)
+  live real = playing.real_clip()
+  live yours = playing.version_clip()
+  live span_ms = max(@real.length_ms(), @yours.length_ms())
 
   <div class="prints">
     <Lane clip={@real} span_ms={@span_ms} title="what fell"/>
@@ -37,11 +38,11 @@ view BothPrints(playing: Round) {
 view Lane(clip: Clip, span_ms: Int, title: Str) {
   <figure class="lane">
     <Voiceprint
-      drops={clip.drops}
+      drops={clip.visible()}
       span_ms={span_ms}
       playhead_ms={if playback.is_playing(clip.cue) { playback.ms } else { none }}
       height={140.0}
-      label="Voiceprint of {title}: {names_of(clip.drops)}"
+      label="Voiceprint of {title}: {names_of(clip.visible())}"
     />
     <figcaption>{title}</figcaption>
   </figure>

@@ -1,7 +1,6 @@
 // The picture of what the busker sees. The street is drawn above the case, and the view slides from
 // one to the other.
 import ../rules/drops
-import ../rules/tones
 import ../state/game
 import ../state/playback
 import ./case { Case }
@@ -28,7 +27,7 @@ pub view Stage() {
             <Passerby
               number={playing.place + Int(playing.street)}
               ms={playback.ms}
-              crossing_ms={tones.silent_ms(playing.handful().drops)}
+              crossing_ms={playing.real_clip().length_ms()}
             />
           }
         </g>

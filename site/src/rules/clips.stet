@@ -1,0 +1,24 @@
+// A clip is something to play. Its drops are private, so that a picture can only get those that the
+// player is allowed to see.
+import ./drops { Drop }
+import ./kinds { Kind }
+import ./mixups { Pair }
+import ./tones
+
+// What a clip is of. A handful is `unseen` until the player looks down, and `real` after that.
+pub type Cue = welcome | alone(Kind) | pair(Pair) | unseen | real | yours
+
+pub type Clip { pub readonly cue: Cue, drops: List<Drop> }
+
+pub fn Clip.new(cue: Cue, take drops: List<Drop>) -> Clip { Clip { cue, drops } }
+
+pub fn Clip.visible(self) -> List<Drop> {
+  claim if @cue == :unseen { result == [] } else { result == @drops }
+
+  if @cue is :unseen { [] } else { @drops }
+}
+
+// These are for the speaker alone, as a claim in app.stet says.
+pub fn Clip.audible(self) -> List<Drop> { @drops }
+
+pub fn Clip.length_ms(self) -> Int { tones.silent_ms(@drops) }
