@@ -1,10 +1,12 @@
 import widgets/dialog
 import widgets/tabs
 import ./rules/clips { Clip }
-import ./rules/round { Round }
+import ./rules/progress { Progress }
+import ./rules/round { Marked, Round }
 import ./sound/speaker { Speaker, WebSpeaker }
 import ./state/game { Screen }
 import ./state/playback
+import ./state/player
 import ./views/count { Count }
 import ./views/keys { KeysButton }
 import ./views/learn { Learn }
@@ -17,7 +19,26 @@ with Speaker = WebSpeaker {}
 // Until the player looks down, a handful's drops go only to the speaker. No view can get them by
 // asking for the sound, or by looking down on a copy of the round.
 claim never uses Clip.audible except [playback.send_to_speaker]
-claim never uses Round.look_down except [game.look_down]
+claim never uses Round.look_down except [game.mark_current]
+
+// Each handful that's marked has to be handed in once, and that's the only way for one to be saved.
+claim never uses Marked.hand_in except [player.record]
+claim never uses Progress.record except [player.record]
+
+claim never uses Storage.set except [
+  player.hear_alone,
+  player.record,
+  player.record_score,
+  player.forget_mixups,
+]
+
+// Only a whole round has a score.
+claim before player.record_score(_, score) {
+  Round.is_last returned true and Round.score returned score
+}
+
+// Mix-ups are forgotten only once the player has said yes.
+claim before player.forget_mixups() { dialog.confirm returned true }
 
 view Page() {
   <div class="page dark" on.keydown={keys.press(event)}>

@@ -22,6 +22,17 @@ pub fn Attempt.marks(self) -> List<Mark> { marking.compare(@fell, @listed) }
 
 pub fn Attempt.is_right(self) -> Bool { marking.is_all_right(@fell, @listed) }
 
+// A handful that has been marked, and has yet to be saved. Only looking down makes one, and it
+// can't be copied or dropped.
+pub unique type Marked { pub readonly attempt: Attempt } must finish
+
+pub fn Marked.hand_in(take self) -> Attempt {
+  claim result == old @attempt
+
+  Marked { attempt } = take self
+  attempt
+}
+
 pub type Phase = listening | looking | finished
 
 pub type Round {
@@ -109,10 +120,10 @@ pub fn Round.take_back(edit self, place: Int) {
 }
 
 // Returns none if there's no list to mark, or if it has been marked already.
-pub fn Round.look_down(edit self) -> Attempt? {
+pub fn Round.look_down(edit self) -> Marked? {
   claim (result is not none) == (old @phase == :listening and old @listed.size > 0)
-  claim if result is some(attempt) {
-    @attempts == old @attempts + [attempt]
+  claim if result is some(marked) {
+    @attempts == old @attempts + [marked.attempt]
       and identical(self, Round { ..old self, phase: :looking, attempts: @attempts })
   } else {
     identical(self, old self)
@@ -124,7 +135,7 @@ pub fn Round.look_down(edit self) -> Attempt? {
   attempt = Attempt { fell: kinds_of(@handfuls[@place].drops), listed: @listed }
   @attempts.push(attempt)
   @phase = :looking
-  attempt
+  Marked { attempt }
 }
 
 pub fn Round.move_on(edit self) {

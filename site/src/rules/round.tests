@@ -7,17 +7,19 @@ fn two_handfuls() -> Round {
   ])
 }
 
+fn look(edit round: Round) -> Attempt? { (try round.look_down()).hand_in() }
+
 test "a round is played to its end, and scores the lists that were all right" {
   var round = two_handfuls()
   for kind in [Kind.sol, :tern, :pip] { round.add(kind) }
   round.take_back(1)
-  expect round.look_down() == Attempt { fell: [:pip, :sol], listed: [:sol, :pip] }
+  expect look(edit round) == Attempt { fell: [:pip, :sol], listed: [:sol, :pip] }
   round.move_on()
   expect round.listed == [] and round.is_last()
 
   // The total is right, but the button was missed.
   round.add(:tern)
-  _ = round.look_down()
+  _ = look(edit round)
   round.move_on()
   expect round.phase == :finished and round.score() == 1
 }
@@ -25,13 +27,13 @@ test "a round is played to its end, and scores the lists that were all right" {
 test "a handful can't be skipped, marked twice, or listed again after a look" {
   var round = two_handfuls()
   round.move_on()
-  expect round.look_down() is none and round.place == 0
+  expect look(edit round) is none and round.place == 0
 
   round.add(:pip)
-  _ = round.look_down()
+  _ = look(edit round)
   round.add(:sol)
   round.take_back(0)
-  expect round.look_down() is none
+  expect look(edit round) is none
   expect round.listed == [:pip] and round.attempts.size == 1
 }
 

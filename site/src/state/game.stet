@@ -3,7 +3,7 @@ import random
 import ../rules/clips { Clip }
 import ../rules/dealing
 import ../rules/kinds { Kind }
-import ../rules/round { Round }
+import ../rules/round { Marked, Round }
 import ../rules/streets { Street }
 import ./playback
 import ./player
@@ -62,18 +62,34 @@ pub fn take_back(place: Int) {
 }
 
 pub fn look_down() {
-  var playing = @current else return
-  attempt = playing.look_down() else return
-  player.record(attempt)
+  marked = mark_current() else return
+  is_right = marked.attempt.is_right()
+  player.record(marked)
+  playing = @current else panic("a handful has just been marked")
   if playing.is_last() { player.record_score(playing.street, playing.score()) }
-  clips: List<Clip> = if attempt.is_right() {
+  clips: List<Clip> = if is_right {
     [playing.real_clip()]
   } else {
     [playing.real_clip(), playing.version_clip()]
   }
 
-  @current = playing
   playback.play(clips)
+}
+
+// The round itself has the mark and not a copy of it, so no handful is handed out to be saved
+// twice.
+fn mark_current() -> Marked? {
+  claim if result is some(marked) {
+    old @current is some(before)
+      and before.phase == :listening
+      and @current is some(after)
+      and after.phase == :looking
+      and after.attempts == before.attempts + [marked.attempt]
+  } else {
+    @current == old @current
+  }
+
+  if edit @current is some(playing) { playing.look_down() } else { none }
 }
 
 pub fn move_on() {

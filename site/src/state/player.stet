@@ -5,7 +5,7 @@ import ../rules/drops { Drop, Force }
 import ../rules/kinds { Kind }
 import ../rules/mixups { Pair }
 import ../rules/progress { Progress }
-import ../rules/round { Attempt }
+import ../rules/round { Marked }
 import ../rules/streets { Street }
 import ./playback
 
@@ -25,7 +25,10 @@ pub fn hear_pair(pair: Pair) {
   playback.play([Clip(:pair(pair), [first, second])])
 }
 
-pub fn record(attempt: Attempt) { @saved.change(it => it.record(attempt)) }
+pub fn record(take marked: Marked) {
+  attempt = marked.hand_in()
+  @saved.change(it => it.record(attempt))
+}
 
 pub fn record_score(street: Street, score: Int) {
   @saved.change(it => it.record_score(street, score))

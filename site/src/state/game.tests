@@ -1,0 +1,92 @@
+import json
+import test_tabs { BrowserTab, css, wait }
+import ../helpers { FakeSpeaker, answer, heard, start_round }
+import ../rules/progress { Progress }
+import ../rules/round { Attempt }
+import ../sound/speaker { Speaker }
+
+with test_tabs, Speaker = FakeSpeaker {}
+
+fn saved_in(tab: BrowserTab) -> Progress {
+  json.decode<Progress>(tab.stored(:local, "progress") else panic("the test saved some progress"))
+}
+
+// Each step is a key or a control that's there at any point of a round.
+type Step =
+  | add_sol
+  | take_back
+  | look_down
+  | next
+  | replay
+  | visit_learn
+  | pause
+  | start_over
+  | reload
+
+type Steps = List<Step> where it.size <= 12
+
+test "whatever the player does, a handful shows and is saved once they've looked, and not before" (
+  steps: Steps,
+) {
+  set_time_limit(120s)
+  tab = start_round("Quiet Lane")
+  tab.set_frame_rate(4)
+  tab.press("t")
+
+  var fell = heard(), listed: List<Kind> = [:tern], has_looked = false, number = 1
+  var saved = List<Attempt>()
+  for step in steps {
+    var is_new = false
+    match step {
+      :add_sol => {
+        tab.press("s")
+        if not has_looked and listed.size < 8 { listed.push(:sol) }
+      }
+      :take_back => {
+        tab.press("backspace")
+        if not has_looked { _ = listed.pop() }
+      }
+      :look_down => {
+        tab.press("d")
+        if not has_looked and not listed.is_empty() {
+          saved.push(Attempt { fell, listed })
+          has_looked = true
+        }
+      }
+      :next => {
+        tab.press("n")
+        if has_looked and number == 5 { tab.click("Play another round") }
+        if has_looked { (number, is_new) = (number % 5 + 1, true) }
+      }
+      :replay => tab.press("r")
+      :visit_learn => for target in ["Learn", "Hear the Moon", "Count"] { tab.click(target) }
+      :pause => wait(1s)
+      :start_over | :reload => {
+        if step == :reload { tab.reload() } else { tab.click("Pack up") }
+        for target in ["Count", "Start busking"] { tab.click(target) }
+        (number, is_new) = (1, true)
+      }
+    }
+
+    if is_new {
+      (fell, listed, has_looked) = (heard(), [Kind.tern], false)
+      tab.press("t")
+    }
+
+    expect saved_in(tab).recent == saved
+    expect tab.texts(css(".where")) == ["Quiet Lane, {number} of 5"]
+    expect (tab.count(css(".dropped, .trace, .takings")) > 0) == has_looked
+  }
+}
+
+test "a round's score is saved with its last handful, and for its own street" {
+  tab = start_round("Market Square")
+  for number in 1..=4 {
+    answer(tab, if number == 2 { heard() + [:pip] } else { heard() })
+    tab.click("Next handful")
+  }
+
+  expect saved_in(tab).best_scores.size == 0
+  answer(tab, heard())
+  expect saved_in(tab).best_scores.size == 1 and saved_in(tab).best_scores.get(:market) == 4
+}
