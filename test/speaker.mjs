@@ -168,3 +168,17 @@ test("a browser with no audio says so", async (t) => {
   await tab.click("Hear the Pip")
   await tab.until(`document.querySelector("[role=alert]")?.textContent.includes("can't make sound")`)
 })
+
+test("a handful is saved once, even if the audio fails as the player looks down", async (t) => {
+  const tab = await open(t)
+  const newlySaved = () => tab.run("JSON.parse(localStorage.progress).recent.length - 1")
+  for (const label of ["Count", "Start busking", "Add Pip"]) await tab.click(label)
+  await tab.run(`void (AudioScheduledSourceNode.prototype.connect = () => { throw Error("lost") })`)
+  for (const _ of [1, 2]) await tab.click("Look down")
+  assert.equal(await newlySaved(), 0)
+
+  await tab.run("delete AudioScheduledSourceNode.prototype.connect")
+  await tab.click("Look down")
+  await tab.until(`document.querySelector(".comparison") != null`)
+  assert.equal(await newlySaved(), 1)
+})

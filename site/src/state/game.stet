@@ -63,17 +63,19 @@ pub fn take_back(place: Int) {
 
 pub fn look_down() {
   marked = mark_current() else return
-  is_right = marked.attempt.is_right()
-  player.record(marked)
   playing = @current else panic("a handful has just been marked")
-  if playing.is_last() { player.record_score(playing.street, playing.score()) }
-  clips: List<Clip> = if is_right {
+  clips: List<Clip> = if marked.attempt.is_right() {
     [playing.real_clip()]
   } else {
     [playing.real_clip(), playing.version_clip()]
   }
 
   playback.play(clips)
+
+  // Saving comes last. If the browser's audio throws, the mark is undone but a save wouldn't be,
+  // and the next look would save the same handful again.
+  if playing.is_last() { player.record_score(playing.street, playing.score()) }
+  player.record(marked)
 }
 
 // The round itself has the mark and not a copy of it, so no handful is handed out to be saved
