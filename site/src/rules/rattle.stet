@@ -23,12 +23,12 @@ fn hops(bounces: [(Int, Int)]) -> List<Bounce> {
 
 table bounces_of(kind: Kind) -> List<Bounce> {
   :pip    => series(9, (72, 16), (46, 12))
-  :clover => hops([(250, 48), (180, 38), (115, 26)])
+  :clover => hops([(250, 46), (180, 38), (115, 26)])
   :tern   => hops([(150, 44), (45, 32), (130, 36), (42, 26), (105, 27), (38, 18), (80, 17), (32, 11)])
   :moon   => hops([(170, 42)]) + series(26, (66, 12), (10, 22))
   :anchor => hops([(90, 48), (34, 22)])
   :sol    => series(7, (215, 110), (36, 12))
-  :button => hops([(135, 48), (95, 40), (66, 30), (44, 22), (28, 14)])
+  :button => hops([(135, 43), (95, 38), (66, 30), (44, 22), (28, 14)])
   :washer => hops([(105, 46), (270, 24)]) + series(14, (22, 14), (28, 16))
 }
 

@@ -55,12 +55,18 @@ fn head_start(drop: Drop, handful: [Drop]) -> Int {
   samples_in(drop.at_ms) - samples_in(landings.min() else panic("a drop is in its own handful"))
 }
 
-// A kind's tones all start at its first landing, and each later drop joins them where they've got
-// to. So coins of one kind ring in step, and can only add to each other.
 fn render_drop(drop: Drop, head_start_size: Int) -> List<F64> {
   var samples = List.filled(samples_in(tones.silent_ms([drop])), 0.0)
-  lowest = tones.tones_of(drop.kind)[0].hertz
-  for partial in tones.partials(drop) {
+  add_score(edit samples, tones.partials(drop), rattle.strikes(drop), head_start_size)
+  fade_out(edit samples)
+  samples
+}
+
+// A kind's tones all start at its first landing, and each later drop joins them where they've got
+// to. So coins of one kind ring in step, and can only add to each other.
+fn add_score(edit samples: [F64], partials: [Partial], strikes: [Strike], head_start_size: Int) {
+  lowest = partials[0].hertz
+  for partial in partials {
     phase = turn_each_sample(partial.hertz) * F64(head_start_size)
 
     // A later Moon may land while its two close tones are opposed, and would then be no louder than
@@ -69,9 +75,7 @@ fn render_drop(drop: Drop, head_start_size: Int) -> List<F64> {
     add_partial(edit samples, partial, phase, -turn_each_sample(beat) * F64(head_start_size))
   }
 
-  for strike in rattle.strikes(drop) { add_tick(edit samples, strike) }
-  fade_out(edit samples)
-  samples
+  for strike in strikes { add_tick(edit samples, strike) }
 }
 
 // One unbroken sine runs under all the strikes, which only change how loud it is. So no rhythm of

@@ -212,3 +212,73 @@ test "a Moon alone keeps its tones, balance, shimmer and rattle" {
     expect (1000.0 * loudest_between(sound.left, 260 + 36 * i, 296 + 36 * i)).round() == F64(wanted)
   }
 }
+
+// A strike's flash and tick have all but gone by this time.
+const strike_ms = 30
+
+// A drop's sound as it would be with only its first few strikes.
+fn with_strikes(drop: Drop, count: Int, size: Size, head_start_ms: Int) -> List<F64> {
+  var samples = List.filled(size, 0.0)
+  partials = tones.partials(drop).map(it => Partial { ..it, pulses: it.pulses[..count] })
+  add_score(edit samples, partials, rattle.strikes(drop)[..count], samples_in(head_start_ms))
+  samples
+}
+
+test "with all of its strikes, that's the sound that's played, until it's faded out" {
+  drop = Drop { kind: each(Kind.all), force: drops.hardest }
+  size = samples_in(rattle.rest_ms(drop) + strike_ms)
+  played = render_drop(drop, samples_in(77))
+  expect with_strikes(drop, rattle.strikes(drop).size, size, 77) == played[..size]
+}
+
+// What one strike adds to the ring that's under it. Number 0 is the landing.
+fn added_by_strike(drop: Drop, number: Int, head_start_ms: Int = 0) -> List<F64> {
+  from = samples_in(rattle.strikes(drop)[number].at_ms)
+  size = from + samples_in(strike_ms)
+  struck = with_strikes(drop, number + 1, size, head_start_ms)
+  unstruck = with_strikes(drop, number, size, head_start_ms)
+  List.filled_by(size - from, i => struck[from + i] - unstruck[from + i])
+}
+
+// The ear goes by the energy in a strike, and not by its highest sample.
+fn loudness(samples: [F64]) -> F64 { math.dot(samples, samples).sqrt() }
+
+fn gentle_landing(kind: Kind, head_start_ms: Int = 0) -> List<F64> {
+  added_by_strike(Drop { kind, force: drops.gentlest }, 0, head_start_ms: head_start_ms)
+}
+
+// The softest of the coins, as the player has learned them.
+fn softest_landing() -> F64 {
+  coins = Kind.all.filter(kind => kind.is_coin())
+  var softest = loudness(gentle_landing(coins[0]))
+  for coin in coins { softest = min(softest, loudness(gentle_landing(coin))) }
+  softest
+}
+
+test "at every force, each bounce adds less than a gentle landing of its kind, or of any coin" {
+  set_time_limit(120s)
+  kind = each(Kind.all)
+  (gentle, softest) = (gentle_landing(kind), softest_landing())
+  for force in drops.gentlest..=drops.hardest {
+    drop = Drop { kind, force }
+    for number in 1..rattle.strikes(drop).size {
+      bounce = added_by_strike(drop, number)
+      expect 0.0 < peak(bounce) < peak(gentle)
+      expect loudness(bounce) < loudness(gentle) and loudness(bounce) < 0.8 * softest
+    }
+  }
+}
+
+// A later coin joins its kind's tones at any point of their cycles, and of the Moon's beat.
+test "after another of its kind, a hard drop's bounces still add less than a gentle landing" {
+  set_time_limit(120s)
+  drop = Drop { kind: each(Kind.all), force: drops.hardest }
+  softest = softest_landing()
+  for head_start_ms in 1..=beat_ms {
+    gentle = loudness(gentle_landing(drop.kind, head_start_ms: head_start_ms))
+    for number in 1..rattle.strikes(drop).size {
+      bounce = loudness(added_by_strike(drop, number, head_start_ms: head_start_ms))
+      expect bounce < gentle and bounce < 0.8 * softest
+    }
+  }
+}
