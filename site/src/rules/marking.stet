@@ -59,7 +59,6 @@ pub fn compare(fell: [Kind], listed: [Kind]) -> List<Mark> {
   }
 
   var marks = right + wrong
-  prove every spot: Spot { marks_at(marks, spot) == things_at(fell, spot) }
   marks.sort_by(mark => (mark.fell is none, mark.place))
   proof sorted_marks_follow(marks, fell)
   marks

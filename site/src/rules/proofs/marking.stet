@@ -53,6 +53,8 @@ proof fn first_marks_follow(marks: [Mark], fell: [Kind], size: Int) {
     last = size - 1
     first_marks_follow(marks, fell, last)
     prove marks_at(marks, Spot { place: last, kind: fell[last] }) == 1
+
+    // This place's mark is still to come, and no mark that's still to come sorts before it.
     prove any i in last..marks.size { marks[i].place == last and marks[i].fell == fell[last] }
     place_is_new(marks, fell, last, last)
   }
