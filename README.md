@@ -11,10 +11,10 @@ The page synthesizes all of its sound, and has no recordings. Headphones help.
 Each thing's first letter is its key, and `?` lists the other keys. For more of a challenge, switch
 the guitar on.
 
-    stet run --watch    # serves it at http://127.0.0.1:8080
-    stet test           # runs the tests, some of them in Chromium
-    stet prove          # proves the claims
-    stet release        # writes the site to site/dist
+    stet run --watch      # serves it at http://127.0.0.1:8080
+    stet test --scripts   # runs the tests, some of them in Chromium
+    stet prove            # proves the claims
+    stet release          # writes the site to site/dist
 
 It's written in Stet, whose pages are experimental. It has been tried only in Chromium.
 
@@ -26,15 +26,26 @@ have landed. That the screens show the right totals is only tested.
 
 **A bounce never counts as another coin.** A handful has one entry for each thing, and its bounces
 are worked out from that only to be played and drawn. It's proved that every bounce comes after its
-landing, and is struck more weakly than the gentlest landing of any coin. That it also sounds softer
-than its own landing, even on top of its own kind, and leaves the total on the screen alone, is only
-tested.
+landing, and is struck more weakly than the gentlest landing of any coin. That it leaves the total on
+the screen alone is only tested, and so is how it sounds:
+
+- It's softer than its own landing, even on top of its own kind.
+- What it adds to the ring under it is softer than the gentlest landing of its own kind, and under 80%
+  of the gentlest landing of any coin alone. That's by the root mean square of its first 30 ms, for
+  every bounce at every force, and for the hardest drop after another of its kind.
+- In a drop alone, what it adds also has a lower peak than its kind's gentlest landing. Peaks are
+  compared nowhere else, since they turn on phase and noise. Counting the ring under it, a hard
+  drop's first bounce can still peak above a gentle landing.
 
 **Each kind keeps its tones however hard it lands.** It's proved that the score which the synthesizer
 plays has the kind's own pitches and ring times at every force, with every tone sounded in the same
 balance at every strike. It's also proved that any two kinds' lowest tones are at least 18% apart.
 Turning that score into samples is only tested, by measuring their spectrum at several forces.
-No test hears what the browser then plays, though its pitches were measured once in Chromium.
+
+**The browser plays what was synthesized.** This is only tested. test/speaker.mjs records the built
+page from Chromium's audio engine, and checks each kind's pitches and timing, the left and right
+channels, the level, that only the guitar loops, and that the last sound is faded and stopped. It
+renders offline, so it doesn't cover a sound card or a browser's rules about autoplay.
 
 **It also keeps them on top of its own kind.** Just after a coin lands, each of its tones is at least
 80% as strong as when that drop is played alone, and no weaker than if it hadn't landed. The Moon's
@@ -44,21 +55,49 @@ measuring the samples of up to eight of a kind, at generated gaps, forces and pl
 
 **Practice favors the pairs that the player has actually confused.** These are proved:
 
-- Marking accounts for everything that fell and everything that was listed. It records one kind as
-  taken for another only if the list had too few of the first and too many of the second.
+- Marking accounts for everything that fell and everything that was listed, and never marks a right
+  list wrong. It records one kind as taken for another only if the list had too few of the first and
+  too many of the second.
+- The marks of the saved handfuls count each of them once, and show a pair as confused only if one of
+  those lists had too few of one and too many of the other. Pairs are ranked worst first.
 - A round drills no pair that the marks don't show to be confused. If they show any pair of the
-  street's kinds, then most of the round's handfuls are drills, and one is for a pair that's confused
-  the most.
+  street's kinds, then three of the round's five handfuls are drills, and one is for a pair that's
+  confused the most.
 - A drill has at least three of its pair, with some of each and more of one than of the other. So a
   list that has their names the wrong way round is never spot on.
+- Dealing never panics. Each handful has the street's number and kinds of things, which land over a
+  tenth of a second apart.
 
 It's only tested that marking pairs each wrong name with the nearest coin that's left, that the other
-drills are shared out in proportion to the mix-ups, that the saved handfuls reach the next round, and
-that the tables show the right numbers.
+drills are shared out in proportion to the mix-ups, that the saved handfuls' marks are the ones that
+the next round is dealt from, and that the tables show the right numbers.
 
-It's also proved that the player's version has just the things that they listed, and that a round
-marks each handful once, against what really fell. That nothing on the screen shows a handful before
-the player looks down is only tested.
+**The player's version differs only by their mistakes.** It's proved that it has just the things that
+they listed, that a name which is paired with a real drop changes only that drop's kind, and that a
+right list gives exactly the real drops. That imagined things come afterward, and that each button
+plays the right one of the two, is only tested.
+
+**A round is played in turn.** It's proved that adding or taking back changes just that one thing in
+the list, and nothing once the player has looked. Each handful is marked once, against what really
+fell, none can be skipped, and the score is the number of lists that were spot on. Saving a score
+keeps the better one for that street, and touches nothing else. That each key and button takes the
+right step, and that a score goes to the street that was played, is only tested.
+
+**A handful stays off the screen until the player looks down.** It's proved that a round gives out no
+drops to draw until then. The compiler checks that only the function which feeds the speaker can get
+the drops to play, and that no view can look down on a copy of the round. A view can still learn how
+long the sound lasts, and the passerby takes that long to cross. No claim says what a view draws, so
+it's only tested that the words on the page, and the number of things drawn, don't depend on what
+fell, and that the case is emptied for each new handful.
+
+**A handful is saved just once.** Looking down gives a value that can't be copied or dropped, and the
+compiler checks that it goes to the one function that saves handfuls. It's proved that the round then
+can't mark that handful again, that recording it keeps the last 30, and that mix-ups are forgotten
+only after the player says yes. That the saving function writes it once is only tested, by reading
+the storage back after generated steps, and after the browser's audio has failed.
+
+The proofs about the page's state and handlers rest on Stet's experimental model of a page. Those
+about a result cover only the calls that return.
 
 Nobody has listened to the page. Its sound was checked by measurement, so how pleasant the coins are
 and how hard the streets are haven't been judged by ear.
@@ -82,7 +121,8 @@ and how hard the streets are haven't been judged by ear.
 
 | In site/src/ | |
 |-|-|
-| rules/ | The coins, their tones and rattles, marking, dealing and rounds, with all the claims |
+| rules/ | The coins, their tones and rattles, marking, dealing, rounds and clips, with most of the claims |
+| app.stet | The page's frame, and the claims about what any view or handler may do |
 | sound/ | The synthesizer, the guitar, and the port to the browser's audio, which page tests fake |
 | state/ | What's playing, the round, and the saved progress |
 | views/ | The screens and the drawings, each beside its styles and tests |
