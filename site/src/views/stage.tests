@@ -1,5 +1,5 @@
-import test_tabs { css, open_tab, role, wait }
-import ../helpers { FakeSpeaker, answer, start_round }
+import test_tabs { BrowserTab, css, open_tab, role, wait }
+import ../helpers { FakeSpeaker, answer, heard, start_round }
 import ../sound/speaker { Speaker }
 
 with test_tabs, Speaker = FakeSpeaker {}
@@ -41,4 +41,32 @@ test "the busker watches a passerby go by, and sees the case only on looking dow
   expect tab.count(css(".passerby")) == 0
   answer(tab, [:pip])
   expect tab.is_visible(role(:img, "The open guitar case")) and tab.count(css(".up")) == 0
+}
+
+// Where the passerby is, and whether "Hear it again" is lit, at each half second of a replay.
+fn watch_replay(tab: BrowserTab) -> List<(Text?, Int)> {
+  tab.click("Hear it again")
+  var seen = List<(Text?, Int)>()
+  for _ in 0..12 {
+    wait(500ms)
+    is_there = tab.count(css(".passerby")) == 1
+    place = if is_there { tab.attribute(css(".passerby"), "transform") } else { none }
+    seen.push((place, tab.count(css(".playing"))))
+  }
+
+  seen
+}
+
+test "watching the street doesn't tell whether a Sol fell" {
+  tab = start_round("Quiet Lane")
+  tab.set_frame_rate(4)
+  (had_sol, first_seen) = (heard().has(:sol), watch_replay(tab))
+  expect first_seen[0].0 != first_seen[1].0 and first_seen[0].1 == 1
+
+  while heard().has(:sol) == had_sol {
+    tab.click("Pack up")
+    tab.click("Start busking")
+  }
+
+  expect watch_replay(tab) == first_seen
 }
