@@ -22,3 +22,8 @@ pub fn Clip.visible(self) -> List<Drop> {
 pub fn Clip.audible(self) -> List<Drop> { @drops }
 
 pub fn Clip.length_ms(self) -> Int { tones.silent_ms(@drops) }
+
+// This has everything that a view can learn about a clip, so any new method belongs here too.
+pub spec fn look_alike(one: Clip, other: Clip) -> Bool {
+  one.cue == other.cue and one.visible() == other.visible() and one.length_ms() == other.length_ms()
+}

@@ -76,6 +76,14 @@ pub fn Round.real_clip(self) -> Clip {
   Clip(if @phase == :listening { :unseen } else { :real }, @handfuls[@place].drops)
 }
 
+// Until the player looks down, all that a view can ask of a clip has the same answer for any
+// handful.
+pub proof fn unseen_handfuls_look_alike(one: Round, other: Round) {
+  require one.phase == :listening and other.phase == :listening
+  claim clips.look_alike(one.real_clip(), other.real_clip())
+  claim clips.look_alike(one.version_clip(), other.version_clip())
+}
+
 // The player's version borrows the real handful's times and places, so it waits for their look too.
 pub fn Round.version_clip(self) -> Clip {
   claim if @phase == :listening {
