@@ -83,12 +83,12 @@ fell, none can be skipped, and the score is the number of lists that were spot o
 keeps the better one for that street, and touches nothing else. That each key and button takes the
 right step, and that a score goes to the street that was played, is only tested.
 
-**A handful stays off the screen until the player looks down.** It's proved that a round gives out no
-drops to draw until then. The compiler checks that only the function which feeds the speaker can get
-the drops to play, and that no view can look down on a copy of the round. A view can still learn how
-long the sound lasts, and the passerby takes that long to cross. No claim says what a view draws, so
-it's only tested that the words on the page, and the number of things drawn, don't depend on what
-fell, and that the case is emptied for each new handful.
+**A handful stays off the screen until the player looks down.** It's proved that until then a round
+gives out no drops to draw, and the same length of time for any handful, so every passerby takes four
+seconds to cross. The compiler checks that only the function which feeds the speaker can get a clip's
+drops to play, and that no view can look down on a copy of the round. No claim says what a view
+draws, so it's only tested that the words on the page, the number of things drawn and the passerby's
+pace don't depend on what fell, and that the case is emptied for each new handful.
 
 **A handful is saved just once.** Looking down gives a value that can't be copied or dropped, and the
 compiler checks that it goes to the one function that saves handfuls. It's proved that the round then

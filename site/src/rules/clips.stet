@@ -8,6 +8,10 @@ import ./tones
 // What a clip is of. A handful is `unseen` until the player looks down, and `real` after that.
 pub type Cue = welcome | alone(Kind) | pair(Pair) | unseen | real | yours
 
+// Every unseen handful is shown for this long, since the length of its sound would give away a Sol.
+// Anything that's dealt has come to rest by then.
+pub const unseen_ms = 4000
+
 pub type Clip { pub readonly cue: Cue, drops: List<Drop> }
 
 pub fn Clip.new(cue: Cue, take drops: List<Drop>) -> Clip { Clip { cue, drops } }
@@ -21,7 +25,10 @@ pub fn Clip.visible(self) -> List<Drop> {
 // These are for the speaker alone, as a claim in app.stet says.
 pub fn Clip.audible(self) -> List<Drop> { @drops }
 
-pub fn Clip.length_ms(self) -> Int { tones.silent_ms(@drops) }
+// How long the page shows it as playing. The sound isn't cut off if it rings for longer.
+pub fn Clip.length_ms(self) -> Int {
+  if @cue is :unseen { unseen_ms } else { tones.silent_ms(@drops) }
+}
 
 // This has everything that a view can learn about a clip, so any new method belongs here too.
 pub spec fn look_alike(one: Clip, other: Clip) -> Bool {
