@@ -13,6 +13,13 @@ test "wrong names go with the coins that fell at about their place in the list" 
   expect told([:pip, :moon, :pip], [:clover, :moon, :pip]) == "Pip/Clover Moon/Moon Pip/Pip"
 }
 
+test "a wrong name stays between the right ones that it was listed between" {
+  expect told([:moon, :tern, :sol, :clover, :tern], [:sol, :pip, :tern])
+    == "Moon/- Tern/- Sol/Sol Clover/Pip Tern/Tern"
+  expect told([:sol, :pip, :tern], [:moon, :tern, :sol, :clover, :tern])
+    == "Sol/Sol Pip/Clover Tern/Tern -/Moon -/Tern"
+}
+
 test "a right name is never spent on a nearer coin of another kind" {
   expect told([:pip, :tern, :sol], [:sol, :moon, :pip]) == "Pip/Pip Tern/Moon Sol/Sol"
 }
