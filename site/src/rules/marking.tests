@@ -1,3 +1,5 @@
+import ./round
+
 fn told(fell: [Kind], listed: [Kind]) -> Text {
   compare(fell, listed).map(it => "{it.fell?.label else "-"}/{it.listed?.label else "-"}").join(" ")
 }
@@ -36,4 +38,41 @@ test "the marks follow the handful, and are all right just when the list is" (
 
   expect marks.all(mark => mark.is_right()) == is_all_right(fell, listed)
   expect compare(fell, fell.reversed()).all(mark => mark.is_right())
+}
+
+// What a player who lists things in order did about one thing.
+type Heard = rightly(Kind) | wrongly(Kind, Kind) | not_at_all(Kind)
+
+type Story = List<Heard> where it.size <= round.longest_list
+
+fn is_in_same_order(few: [Kind], many: [Kind]) -> Bool {
+  var found = 0
+  for kind in many {
+    if few.get(found) == kind { found += 1 }
+  }
+
+  found == few.size
+}
+
+// The marks have to be a story that could be the player's, unless they find one with fewer
+// mistakes. With the two lists swapped, what was missed becomes what was imagined.
+test "a list that's made in order is marked in order" (story: Story) {
+  var longer = List<Kind>(), shorter = List<Kind>(), mistakes = 0
+  for heard in story {
+    (thing, name): (Kind, Kind?) = match heard {
+      :rightly(kind) => (kind, kind)
+      :wrongly(kind, named) => (kind, named)
+      :not_at_all(kind) => (kind, none)
+    }
+
+    longer.push(thing)
+    if name is some(named) { shorter.push(named) }
+    if name != thing { mistakes += 1 }
+  }
+
+  for (fell, listed) in [(longer, shorter), (shorter, longer)] {
+    marks = compare(fell, listed)
+    if marks.count(mark => not mark.is_right()) < mistakes { continue }
+    expect is_in_same_order(marks[..fell.size].filter_map(mark => mark.listed), listed)
+  }
 }
