@@ -68,9 +68,9 @@ measuring the samples of up to eight of a kind, at generated gaps, forces and pl
 - Dealing never panics. Each handful has the street's number and kinds of things, which land over a
   tenth of a second apart.
 
-It's only tested that marking pairs each wrong name with the nearest coin that's left, that the other
-drills are shared out in proportion to the mix-ups, that the saved handfuls' marks are the ones that
-the next round is dealt from, and that the tables show the right numbers.
+It's only tested that the marks keep the order of a list, unless leaving it gives fewer mistakes. So
+is that the other drills are shared out in proportion to the mix-ups, that the saved handfuls' marks
+are the ones that the next round is dealt from, and that the tables show the right numbers.
 
 **The player's version differs only by their mistakes.** It's proved that it has just the things that
 they listed, that a name which is paired with a real drop changes only that drop's kind, and that a
@@ -106,9 +106,9 @@ and how hard the streets are haven't been judged by ear.
 
 - A list is "spot on" if it has just what fell, junk included, in any order. It holds up to eight
   things, and a handful can be replayed as often as you like.
-- With several mistakes in one list, the page can't know which name was meant for which coin. It pairs
-  those that are nearest in order. So a miss and an unrelated extra in one list count as a mix-up,
-  though either one alone doesn't.
+- With several mistakes in one list, the page can't know which name was meant for which coin. It lines
+  the list up with what fell, and pairs those that are nearest. So a miss and an unrelated extra in one
+  list count as a mix-up, though either one alone doesn't.
 - Three of a round's five handfuls are drills, and only for pairs that turn up in that street.
 - Coins of one kind ring in step. So a second Moon joins the shimmer of the first, wherever that has
   got to, though its landing still stands out from its bounces.

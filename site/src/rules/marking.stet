@@ -1,6 +1,7 @@
 // Compares the player's list with what fell. The order of the list doesn't affect what's right. It
 // only helps to tell which wrong name was meant for which coin.
 import ./kinds { Kind, count_of }
+import ./lineup
 
 part proofs/marking
 
@@ -43,7 +44,7 @@ pub fn compare(fell: [Kind], listed: [Kind]) -> List<Mark> {
     every mark in result { mark.is_right() }
   }
 
-  var drops = loosen(fell), names = loosen(listed)
+  var drops = loosen(fell, listed), names = loosen(listed, fell)
   right = pair_alike(edit drops, edit names)
   wrong = pair_rest(drops, names)
   prove every kind: Kind {
@@ -64,20 +65,19 @@ pub fn compare(fell: [Kind], listed: [Kind]) -> List<Mark> {
   marks
 }
 
-// Something that fell or was listed, and that hasn't been paired off yet. `along` is how far
-// through its list it is, in thousandths, so that lists of different lengths can be lined up.
+// Something that fell or was listed, and that hasn't been paired off yet. `along` is its place
+// once the two lists are lined up.
 data Loose { place: Size, along: Int, kind: Kind }
 
 spec fn loose_count(loose: [Loose], kind: Kind) -> Int { loose.count(it => it.kind == kind) }
 
-fn loosen(kinds: [Kind]) -> List<Loose> {
+fn loosen(kinds: [Kind], others: [Kind]) -> List<Loose> {
   claim every kind: Kind { loose_count(result, kind) == count_of(kinds, kind) }
   claim every spot: Spot { loose_at(result, spot) == things_at(kinds, spot) }
 
+  lined_up = lineup.places(kinds, others)
   var loose = List<Loose>()
-  for place, kind in kinds {
-    loose.push(Loose { place, along: (1000 * place + 500) / kinds.size, kind })
-  }
+  for place, kind in kinds { loose.push(Loose { place, along: lined_up[place], kind }) }
 
   loose
 }
