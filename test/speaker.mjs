@@ -169,6 +169,22 @@ test("a browser with no audio says so", async (t) => {
   await tab.until(`document.querySelector("[role=alert]")?.textContent.includes("can't make sound")`)
 })
 
+const noSound = "This browser can't make sound, and the game needs it."
+const textsOf = (tab, selector) =>
+  tab.run(`Array.from(document.querySelectorAll("${selector}"), (it) => it.textContent.trim())`)
+
+test("the guitar says so too", async (t) => {
+  const tab = await open(t, "delete window.AudioContext")
+  await tab.click("Guitar")
+  assert.deepEqual(await textsOf(tab, "[role=alert]"), [noSound])
+})
+
+test("a browser that refuses to open its audio says so, and a round still starts", async (t) => {
+  const tab = await open(t, `window.AudioContext = function () { throw Error("refused") }`)
+  for (const label of ["Count", "Start busking"]) await tab.click(label)
+  assert.deepEqual(await textsOf(tab, "[role=alert], h2"), [noSound, "What fell?"])
+})
+
 test("a handful is saved once, even if the audio fails as the player looks down", async (t) => {
   const tab = await open(t)
   const newlySaved = () => tab.run("JSON.parse(localStorage.progress).recent.length - 1")
