@@ -28,6 +28,7 @@ const progress = JSON.stringify({
 })
 
 const ear = readFileSync(new URL("support/ear.js", import.meta.url), "utf8")
+const faults = readFileSync(new URL("support/faults.js", import.meta.url), "utf8")
 const browser = await launch(process.env.SITE)
 after(() => browser.close())
 
@@ -197,4 +198,32 @@ test("a handful is saved once, even if the audio fails as the player looks down"
   await tab.click("Look down")
   await tab.until(`document.querySelector(".comparison") != null`)
   assert.equal(await newlySaved(), 1)
+})
+
+// Switches the guitar and plays a handful, with one of the browser's calls throwing every time.
+// Returns all of the calls that the page made.
+async function playWithBroken(t, call) {
+  const tab = await open(t, `${faults}; faults.broken = ${JSON.stringify(call)}`)
+  const assertWarnedIfSilent = async (label) => {
+    const before = await tab.run("ear.sourcesPlaying")
+    await tab.click(label)
+    const isSilent = (await tab.run("ear.sourcesPlaying")) == before
+    assert.deepEqual(await textsOf(tab, "[role=alert]"), isSilent ? [noSound] : [], label)
+  }
+
+  await assertWarnedIfSilent("Guitar")
+  for (const label of ["Guitar", "Count"]) await tab.click(label)
+  await assertWarnedIfSilent("Start busking")
+  await tab.click("Add Pip")
+  await assertWarnedIfSilent("Look down")
+  await assertWarnedIfSilent("Next handful")
+  assert.deepEqual(await textsOf(tab, ".where"), ["Quiet Lane, 2 of 5"])
+  assert.equal(await tab.run("JSON.parse(localStorage.progress).recent.length"), 2)
+  return tab.run("[...faults.called]")
+}
+
+test("whichever audio call throws, the round goes on, and any silence is explained", async (t) => {
+  const calls = await playWithBroken(t, null)
+  assert(calls.includes("AudioContext") && calls.includes("AudioScheduledSourceNode.stop"))
+  for (const call of calls) await t.test(call, (t) => playWithBroken(t, call))
 })
