@@ -45,7 +45,8 @@ Turning that score into samples is only tested, by measuring their spectrum at s
 **The browser plays what was synthesized.** This is only tested. test/speaker.mjs records the built
 page from Chromium's audio engine, and checks each kind's pitches and timing, the left and right
 channels, the level, that only the guitar loops, and that the last sound is faded and stopped. It
-renders offline, so it doesn't cover a sound card or a browser's rules about autoplay.
+also makes each audio call throw in turn, to see that the round goes on and the player is told of any
+silence. It renders offline, so it doesn't cover a sound card or a browser's rules about autoplay.
 
 **It also keeps them on top of its own kind.** Just after a coin lands, each of its tones is at least
 80% as strong as when that drop is played alone, and no weaker than if it hadn't landed. The Moon's

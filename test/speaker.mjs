@@ -191,13 +191,13 @@ test("a handful is saved once, even if the audio fails as the player looks down"
   const newlySaved = () => tab.run("JSON.parse(localStorage.progress).recent.length - 1")
   for (const label of ["Count", "Start busking", "Add Pip"]) await tab.click(label)
   await tab.run(`void (AudioScheduledSourceNode.prototype.connect = () => { throw Error("lost") })`)
-  for (const _ of [1, 2]) await tab.click("Look down")
-  assert.equal(await newlySaved(), 0)
-
-  await tab.run("delete AudioScheduledSourceNode.prototype.connect")
   await tab.click("Look down")
   await tab.until(`document.querySelector(".comparison") != null`)
-  assert.equal(await newlySaved(), 1)
+  assert.deepEqual([await newlySaved(), await textsOf(tab, "[role=alert]")], [1, [noSound]])
+
+  await tab.run("delete AudioScheduledSourceNode.prototype.connect")
+  await tab.click("What fell")
+  assert.deepEqual([await newlySaved(), await textsOf(tab, "[role=alert]")], [1, []])
 })
 
 // Switches the guitar and plays a handful, with one of the browser's calls throwing every time.

@@ -12,7 +12,7 @@ pub data FakeSpeaker { works: Bool = true }
 pub FakeSpeaker is Speaker {
   fn play(self, _drops: List<Drop>) -> Bool { @works }
   fn stop(self) {}
-  fn set_guitar(self, _is_on: Bool) {}
+  fn set_guitar(self, is_on: Bool) -> Bool { is_on and @works }
 }
 
 pub fn last_played() -> List<Drop> {

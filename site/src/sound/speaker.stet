@@ -8,7 +8,9 @@ pub port Speaker {
   // Replaces whatever is playing. It answers false if this browser can't make sound.
   play(drops: List<Drop>) -> Bool
   stop()
-  set_guitar(is_on: Bool)
+
+  // It answers whether the guitar is now playing.
+  set_guitar(is_on: Bool) -> Bool
 }
 
 pub data WebSpeaker {}
@@ -16,7 +18,7 @@ pub data WebSpeaker {}
 pub WebSpeaker is Speaker {
   fn play(self, drops: List<Drop>) -> Bool { play_coins(drops) }
   fn stop(self) { stop_coins() }
-  fn set_guitar(self, is_on: Bool) { switch_guitar(is_on) }
+  fn set_guitar(self, is_on: Bool) -> Bool { switch_guitar(is_on) }
 }
 
 data Voice { source: AudioBufferSourceNode, volume: GainNode }
@@ -27,32 +29,57 @@ var strings: Voice? = none
 
 fn play_coins(drops: [Drop]) -> Bool {
   stop_coins()
-  context = open_audio() else return false
   sound = synth.render(drops)
-  @coins = start(context, buffer_of(sound.left, sound.right), is_looped: false)
-  true
+  @coins = start(sound.left, sound.right, is_looped: false)
+  @coins is not none
 }
 
 fn stop_coins() { hush(@coins.take()) }
 
-fn switch_guitar(is_on: Bool) {
+fn switch_guitar(is_on: Bool) -> Bool {
   hush(@strings.take())
-  if not is_on { return }
-  context = open_audio() else return
+  if not is_on { return false }
   samples = guitar.render_loop()
-  @strings = start(context, buffer_of(samples, samples), is_looped: true)
+  @strings = start(samples, samples, is_looped: true)
+  @strings is not none
 }
 
-fn buffer_of(left: [F32], right: [F32]) -> AudioBuffer {
-  buffer = AudioBuffer(length: left.size, number_of_channels: 2, sample_rate: synth.sample_rate)
-  buffer.copy_to_channel(left, 0)
-  buffer.copy_to_channel(right, 1)
+// Each call has a catch of its own, since the browser's error would otherwise be a panic, and undo
+// the player's step.
+fn start(left: [F32], right: [F32], is_looped: Bool) -> Voice? {
+  context = try open_audio()
+  buffer = try buffer_of(left, right)
+  source = AudioBufferSourceNode(context, buffer: buffer, loop_value: is_looped) catch _ {
+    return none
+  }
+
+  volume = GainNode(context) catch _ { return none }
+  source.connect(volume) catch _ { return none }
+  volume.connect(context.destination) catch _ { return none }
+  source.start() catch _ { return none }
+  Voice { source, volume }
+}
+
+fn buffer_of(left: [F32], right: [F32]) -> AudioBuffer? {
+  buffer = AudioBuffer(
+    length: left.size,
+    number_of_channels: 2,
+    sample_rate: synth.sample_rate,
+  ) catch _ {
+    return none
+  }
+
+  buffer.copy_to_channel(left, 0) catch _ { return none }
+  buffer.copy_to_channel(right, 1) catch _ { return none }
   buffer
 }
 
 // A browser allows sound only after a click or a key press, so this waits for the first coin.
 fn open_audio() -> AudioContext? {
-  if @audio is none and window.supports("AudioContext") { @audio = AudioContext() }
+  if @audio is none and window.supports("AudioContext") {
+    @audio = AudioContext() catch _ { return none }
+  }
+
   context = try @audio
   wake(context)
   context
@@ -65,19 +92,11 @@ action wake(context: AudioContext) {
   await context.resume() catch _ {}
 }
 
-fn start(context: AudioContext, buffer: AudioBuffer, is_looped: Bool) -> Voice {
-  (source, volume) =
-    (AudioBufferSourceNode(context, buffer: buffer, loop_value: is_looped), GainNode(context))
-  source.connect(volume)
-  volume.connect(context.destination)
-  source.start()
-  Voice { source, volume }
-}
-
-// This fades quickly, since a sudden stop would click.
+// This fades quickly, since a sudden stop would click. If either the fade or the stop fails, the
+// other still silences it.
 fn hush(voice: Voice?) {
   playing = voice else return
   now = playing.source.context.current_time
-  playing.volume.gain.set_target_at_time(0.0, now, 0.015)
-  playing.source.stop(now + 0.1)
+  _ = playing.volume.gain.set_target_at_time(0.0, now, 0.015) catch _ {}
+  playing.source.stop(now + 0.1) catch _ {}
 }

@@ -72,8 +72,8 @@ pub fn look_down() {
 
   playback.play(clips)
 
-  // Saving comes last. If the browser's audio throws, the mark is undone but a save wouldn't be,
-  // and the next look would save the same handful again.
+  // Saving comes last. A panic would undo the mark but not the save, and the next look would save
+  // the same handful again.
   if playing.is_last() { player.record_score(playing.street, playing.score()) }
   player.record(marked)
 }

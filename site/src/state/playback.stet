@@ -26,7 +26,8 @@ pub fn is_playing(cue: Cue) -> Bool { play.running and @clip is some(shown) and 
 
 pub fn set_guitar(is_on: Bool) {
   @is_guitar_on = is_on
-  Speaker.set_guitar(is_on)
+  is_heard = Speaker.set_guitar(is_on)
+  if is_on { @has_no_sound = not is_heard }
 }
 
 pub fn clear() {
