@@ -1,5 +1,7 @@
 import test_tabs { BrowserTab, css, open_tab, role, wait }
-import ../helpers { FakeSpeaker, answer, heard, last_played, start_round, worth_of }
+import ../helpers {
+  FakeSpeaker, answer, heard, last_played, open_with_history, start_round, worth_of,
+}
 import ../sound/speaker { Speaker }
 
 with test_tabs, Speaker = FakeSpeaker {}
@@ -19,6 +21,25 @@ test "a street can't be played until each of its kinds has been heard alone" {
   tab.click("Market Square")
   expect tab.texts(css(".coin-card b")) == ["Moon", "Washer"]
   expect tab.is_disabled("Start busking") and tab.is_visible("First hear 2 more, below.")
+}
+
+test "a street that closes again, as the saved progress is cleared, shows what to hear" {
+  tab = open_with_history([])
+  tab.click("Count")
+  tab.store(:local, "progress", none)
+  expect tab.is_visible("First hear 4 more, below.")
+  expect tab.texts(css(".coin-card b")) == ["Pip", "Tern", "Sol", "Button"]
+}
+
+test "another round in a street that has closed again leads to what to hear" {
+  tab = start_round("Quiet Lane")
+  for _ in 1..=5 {
+    for key in ["p", "d", "n"] { tab.press(key) }
+  }
+
+  tab.store(:local, "progress", none)
+  tab.click("Play another round")
+  expect tab.is_visible("First hear 4 more, below.")
 }
 
 test "nothing on any screen shows a handful until the player looks down" {
