@@ -1,7 +1,11 @@
+import json
 import test_tabs { BrowserTab, css, open_tab, role, wait }
 import ../helpers {
   FakeSpeaker, answer, heard, last_played, open_with_history, start_round, worth_of,
 }
+import ../rules/kinds { Kind }
+import ../rules/progress { Progress }
+import ../rules/streets { Street }
 import ../sound/speaker { Speaker }
 
 with test_tabs, Speaker = FakeSpeaker {}
@@ -40,6 +44,37 @@ test "another round in a street that has closed again leads to what to hear" {
   tab.store(:local, "progress", none)
   tab.click("Play another round")
   expect tab.is_visible("First hear 4 more, below.")
+}
+
+test "however the saved progress changes, hearing the cards on show leads to a round" (
+  before: List<Kind>,
+  after: List<Kind>,
+  street: Street,
+  is_after_round: Bool,
+) {
+  set_time_limit(120s)
+  tab = open_with_history([])
+  save_heard(tab, if is_after_round { Kind.all } else { before })
+  for target in ["Count", street.label] { tab.click(target) }
+  if is_after_round {
+    tab.click("Start busking")
+    for _ in 1..=5 {
+      for key in ["p", "d", "n"] { tab.press(key) }
+    }
+  }
+
+  save_heard(tab, after)
+  if is_after_round { tab.click("Play another round") }
+  unheard = street.kinds().filter(kind => not after.has(kind))
+  for kind in unheard { tab.click("Hear the {kind.label}") }
+  if not is_after_round or not unheard.is_empty() { tab.click("Start busking") }
+  expect tab.texts(css(".where")) == ["{street.label}, 1 of 5"]
+}
+
+fn save_heard(tab: BrowserTab, heard_alone: [Kind]) {
+  var progress = Progress {}
+  for kind in heard_alone { progress.hear(kind) }
+  tab.store(:local, "progress", json.encode(progress))
 }
 
 test "nothing on any screen shows a handful until the player looks down" {
