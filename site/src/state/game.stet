@@ -47,7 +47,8 @@ pub fn choose(next: Street) {
 }
 
 pub fn start() {
-  if not @unheard.is_empty() { return }
+  // A street closes again if the saved progress is cleared, even in the middle of a round.
+  if not @unheard.is_empty() { return choose(@street) }
   var rng = random.new(Random.bytes(8).load_le64(0))
   @current = Round(@street, dealing.deal_round(@street, player.marks, edit rng))
   hear_handful()

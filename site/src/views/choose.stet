@@ -68,7 +68,8 @@ view StreetCard(street: Street) {
 
 // The cards stay once they've been heard, so that none moves from under the pointer.
 view Introductions(unheard: List<Kind>) {
-  var newcomers = unheard
+  var unheard_at_first = unheard
+  live newcomers = Kind.all.filter(kind => @unheard_at_first.has(kind) or unheard.has(kind))
 
   if not @newcomers.is_empty() {
     <div class="cards">
