@@ -93,9 +93,14 @@ pace don't depend on what fell, and that the case is emptied for each new handfu
 
 **A handful is saved just once.** Looking down gives a value that can't be copied or dropped, and the
 compiler checks that it goes to the one function that saves handfuls. It's proved that the round then
-can't mark that handful again, that recording it keeps the last 30, and that mix-ups are forgotten
-only after the player says yes. That the saving function writes it once is only tested, by reading
-the storage back after generated steps, and after the browser's audio has failed.
+can't mark that handful again, and that recording it keeps the last 30. That the saving function
+writes it once is only tested, by reading the storage back after generated steps, and after the
+browser's audio has failed.
+
+**Saving one thing doesn't lose another.** The progress can be edited only by hearing a kind,
+recording a handful or a score, and forgetting the mix-ups. It's proved that each leaves the rest
+alone, and that the last is done only after the player says yes. That the page never saves a blank
+record in place of the whole is only tested.
 
 The proofs about the page's state and handlers rest on Stet's experimental model of a page. Those
 about a result cover only the calls that return.

@@ -39,6 +39,7 @@ claim before player.record_score(_, score) {
 
 // Mix-ups are forgotten only once the player has said yes.
 claim before player.forget_mixups() { dialog.confirm returned true }
+claim never uses Progress.forget_mixups except [player.forget_mixups]
 
 view Page() {
   <div class="page dark" on.keydown={keys.press(event)}>

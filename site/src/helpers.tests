@@ -22,10 +22,17 @@ pub fn last_played() -> List<Drop> {
 // What the player has just heard.
 pub fn heard() -> List<Kind> { drops.kinds_of(last_played()) }
 
+pub fn progress_of(heard_alone: [Kind], recent: [Attempt]) -> Progress {
+  var progress = Progress()
+  for kind in heard_alone { progress.hear(kind) }
+  for attempt in recent { progress.record(attempt) }
+  progress
+}
+
 // Opens the page for a player who has heard every kind, and has counted these handfuls.
 pub fn open_with_history(recent: [Attempt]) -> BrowserTab {
   tab = open_blank_tab()
-  tab.store(:local, "progress", json.encode(Progress { heard: Kind.all, recent }))
+  tab.store(:local, "progress", json.encode(progress_of(Kind.all, recent)))
   tab.visit("/")
   tab
 }

@@ -9,13 +9,16 @@ import ./streets { Street }
 // Only this many handfuls count, so that a pair drops out of practice once it has been learned.
 pub const handfuls_remembered = 30
 
-pub data Progress {
-  heard: List<Kind> = [],
-  recent: List<Attempt> = [],
-  best_scores: Map<Street, Int> = Map(),
+// Other files can change it only through the methods here, whose claims say what each leaves alone.
+pub type Progress {
+  pub readonly heard: List<Kind> = [],
+  pub readonly recent: List<Attempt> = [],
+  pub readonly best_scores: Map<Street, Int> = Map(),
 }
 
 pub Progress is Json
+
+pub fn Progress.new() -> Progress { Progress {} }
 
 pub fn Progress.hear(edit self, kind: Kind) {
   claim every other: Kind {
@@ -58,6 +61,12 @@ pub fn Progress.record_score(edit self, street: Street, score: Int) {
   claim every earned, best in before { @best_scores.get(earned) is some(now) and now >= best }
 
   @best_scores[street] = max(score, @best_scores.get(street) else 0)
+}
+
+pub fn Progress.forget_mixups(edit self) {
+  claim identical(self, Progress { ..old self, recent: [] })
+
+  @recent.clear()
 }
 
 // The list had too few of one of the pair, and too many of the other.

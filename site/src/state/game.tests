@@ -1,5 +1,5 @@
 import json
-import test_tabs { BrowserTab, css, wait }
+import test_tabs { BrowserTab, css, open_blank_tab, wait }
 import ../helpers { FakeSpeaker, answer, heard, start_round }
 import ../rules/progress { Progress }
 import ../rules/round { Attempt }
@@ -89,4 +89,25 @@ test "a round's score is saved with its last handful, and for its own street" {
   expect saved_in(tab).best_scores.size == 0
   answer(tab, heard())
   expect saved_in(tab).best_scores.size == 1 and saved_in(tab).best_scores.get(:market) == 4
+}
+
+test "hearing, playing and forgetting each keep the rest of what an earlier visit saved" {
+  tab = open_blank_tab()
+  earlier = `{"heard":["pip","moon","tern","sol"],"recent":[{"fell":["moon"],"listed":["sol"]}],`
+    + `"best_scores":[["festival",3]]}`
+  tab.store(:local, "progress", earlier)
+  tab.visit("/")
+  for target in ["Hear the Button", "Count", "Start busking"] { tab.click(target) }
+  var handfuls: List<Attempt> = [Attempt { fell: [:moon], listed: [:sol] }]
+  for _ in 1..=5 {
+    handfuls.push(Attempt { fell: heard(), listed: heard() })
+    answer(tab, heard())
+    tab.press("n")
+  }
+
+  expect saved_in(tab).recent == handfuls
+  for target in ["Mix-ups", "Forget my mix-ups", "Forget"] { tab.click(target) }
+  saved = saved_in(tab)
+  expect saved.recent == [] and saved.heard == [:pip, :moon, :tern, :sol, :button]
+  expect Street.all.map(street => saved.best_scores.get(street)) == [5, none, none, 3]
 }

@@ -9,7 +9,7 @@ import ../rules/round { Marked }
 import ../rules/streets { Street }
 import ./playback
 
-live saved = storage.slot("progress", Progress {})
+live saved = storage.slot("progress", Progress())
 
 pub live progress = @saved.value
 pub live marks = @progress.marks()
@@ -34,4 +34,4 @@ pub fn record_score(street: Street, score: Int) {
   @saved.change(it => it.record_score(street, score))
 }
 
-pub fn forget_mixups() { @saved.change(it => it.recent.clear()) }
+pub fn forget_mixups() { @saved.change(it => it.forget_mixups()) }

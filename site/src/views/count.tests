@@ -1,10 +1,9 @@
 import json
 import test_tabs { BrowserTab, css, open_tab, role, wait }
 import ../helpers {
-  FakeSpeaker, answer, heard, last_played, open_with_history, start_round, worth_of,
+  FakeSpeaker, answer, heard, last_played, open_with_history, progress_of, start_round, worth_of,
 }
 import ../rules/kinds { Kind }
-import ../rules/progress { Progress }
 import ../rules/streets { Street }
 import ../sound/speaker { Speaker }
 
@@ -72,9 +71,7 @@ test "however the saved progress changes, hearing the cards on show leads to a r
 }
 
 fn save_heard(tab: BrowserTab, heard_alone: [Kind]) {
-  var progress = Progress {}
-  for kind in heard_alone { progress.hear(kind) }
-  tab.store(:local, "progress", json.encode(progress))
+  tab.store(:local, "progress", json.encode(progress_of(heard_alone, [])))
 }
 
 test "nothing on any screen shows a handful until the player looks down" {
