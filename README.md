@@ -58,7 +58,7 @@ measuring the samples of up to eight of a kind, at generated gaps, forces and pl
 
 - Marking accounts for everything that fell and everything that was listed, and never marks a right
   list wrong. It records one kind as taken for another only if the list had too few of the first and
-  too many of the second.
+  too many of the second, and it never leaves both a miss and an extra unpaired.
 - The marks of the saved handfuls count each of them once, and show a pair as confused only if one of
   those lists had too few of one and too many of the other. Pairs are ranked worst first.
 - A round drills no pair that the marks don't show to be confused. If they show any pair of the

@@ -44,6 +44,10 @@ pub fn compare(fell: [Kind], listed: [Kind]) -> List<Mark> {
     every mark in result { mark.is_right() }
   }
 
+  // A wrong name is never passed off as a miss and an extra, which would hide it from practice.
+  claim (every mark in result { mark.fell is not none })
+    or every mark in result { mark.listed is not none }
+
   var drops = loosen(fell, listed), names = loosen(listed, fell)
   right = pair_alike(edit drops, edit names)
   wrong = pair_rest(drops, names)
@@ -118,6 +122,8 @@ fn pair_rest(all_drops: [Loose], all_names: [Loose]) -> List<Mark> {
 
   claim every spot: Spot { marks_at(result, spot) == loose_at(all_drops, spot) }
   claim every mark in result { mark.fell is not none or mark.listed is not none }
+  claim (every mark in result { mark.fell is not none })
+    or every mark in result { mark.listed is not none }
 
   var drops = all_drops.list(), names = all_names.list(), marks = List<Mark>()
   loop {
@@ -129,6 +135,10 @@ fn pair_rest(all_drops: [Loose], all_names: [Loose]) -> List<Mark> {
     invariant every spot: Spot {
       marks_at(marks, spot) + loose_at(drops, spot) == loose_at(all_drops, spot)
     }
+
+    invariant (names.is_empty() and every mark in marks { mark.fell is not none })
+      or (drops.is_empty() and every mark in marks { mark.listed is not none })
+      or every mark in marks { mark.fell is not none and mark.listed is not none }
 
     if nearest(drops, names, must_be_alike: false) is some((i, j)) {
       drop = drops.remove(i)

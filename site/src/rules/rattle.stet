@@ -45,7 +45,7 @@ pub fn strikes(drop: Drop) -> List<Strike> {
   claim every i in 1..result.size { result[i - 1].at_ms < result[i].at_ms }
   claim every strike in result { 0 < strike.strength <= full_strength }
 
-  // No bounce can pass for another coin, since it's weaker than the gentlest landing of any.
+  // Every bounce is struck more weakly than the gentlest landing of any coin.
   claim every i in 1..result.size { result[i].strength < drops.gentlest * 100 }
 
   var at_ms = drop.at_ms

@@ -21,7 +21,11 @@ pub table tones_of(kind: Kind) -> List<Tone> {
   :washer => [tone(1080, 30, 42), tone(2630, 32, 50), tone(2890, 28, 44), tone(6200, 16, 26)]
 }
 
-// Any two kinds are about three semitones apart at least, so they can be told apart by pitch.
+claim every kind: Kind {
+  every other in tones_of(kind) { tones_of(kind)[0].hertz <= other.hertz }
+}
+
+// Any two kinds' lowest tones are about three semitones apart at least.
 claim every a: Kind {
   every b: Kind {
     a == b
