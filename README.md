@@ -18,6 +18,23 @@ the guitar on.
 
 It's written in Stet, whose pages are experimental. It has been tried only in Chromium.
 
+## Open questions for the owner
+
+1. **Should the order of a list count?** It doesn't now, so the page has to guess which name was
+   meant for which coin, and it can drill a pair that was never confused. Pip, Tern, Sol listed as
+   Tern, Sol, Sol counts as a Pip taken for a Sol, though the player may have missed the Pip and
+   counted a bounce. Pip, Tern listed as Tern, Pip is spot on, though both names may be swapped.
+   Reading every list in order would suit those who list that way, and wrong those who don't. It
+   would also need a way to put a name in the middle of a list.
+2. **Is a hard bounce soft enough?** With the ring under it, a hard drop's first bounce peaks above a
+   gentle landing for the Clover (117%), the Tern and the Anchor (112%) and the Pip (104%). What it
+   adds is 3 dB softer than that landing for the Clover, and 1.5 dB for junk. Weaker bounces would
+   widen the gap, but make the rattles harder to learn. This needs someone to listen.
+3. **Should an unfinished round be kept?** A reload or "Pack up" ends it without asking, and loses
+   the half-made list and the round's score so far. The round could be saved, or the page could ask.
+4. **Should the player be told of a save that can't be read?** The page starts them afresh without a
+   word. The old text stays in the browser's storage, under "progress.unread".
+
 ## The rules, and how they're checked
 
 **The total is the exact sum of the coins dropped.** It's proved that a total is the number of each
@@ -69,9 +86,10 @@ measuring the samples of up to eight of a kind, at generated gaps, forces and pl
 - Dealing never panics. Each handful has the street's number and kinds of things, which land over a
   tenth of a second apart.
 
-It's only tested that the marks keep the order of a list, unless leaving it gives fewer mistakes. So
-is that the other drills are shared out in proportion to the mix-ups, that the saved handfuls' marks
-are the ones that the next round is dealt from, and that the tables show the right numbers.
+It's only tested that the marks keep a list's order unless leaving it gives fewer mistakes, that the
+other drills are shared out in proportion to the mix-ups, that the saved handfuls' marks are the ones
+that the next round is dealt from, and that the tables show the right numbers. Nothing shows that a
+pair in the marks is one that the player's ear really confused, which is the first question above.
 
 **The player's version differs only by their mistakes.** It's proved that it has just the things that
 they listed, that a name which is paired with a real drop changes only that drop's kind, and that a
@@ -119,7 +137,8 @@ and how hard the streets are haven't been judged by ear.
 - Coins of one kind ring in step. So a second Moon joins the shimmer of the first, wherever that has
   got to, though its landing still stands out from its bounces.
 - Only the last 30 handfuls count, so a pair leaves practice once it has been learned.
-- A street opens once each of its kinds has been heard alone.
+- A street opens once each of its kinds has been heard alone, and closes if the save is cleared.
+- If the browser can't make sound, the page says so and can still be played.
 - What has been heard, those handfuls and the best scores are saved in the browser. A reload ends a
   round that's under way, but the handfuls that were already marked still count.
 
