@@ -18,22 +18,35 @@ the guitar on.
 
 It's written in Stet, whose pages are experimental. It has been tried only in Chromium.
 
-## Open questions for the owner
+## Sets
 
-1. **Should the order of a list count?** It doesn't now, so the page has to guess which name was
-   meant for which coin, and it can drill a pair that was never confused. Pip, Tern, Sol listed as
-   Tern, Sol, Sol counts as a Pip taken for a Sol, though the player may have missed the Pip and
-   counted a bounce. Pip, Tern listed as Tern, Pip is spot on, though both names may be swapped.
-   Reading every list in order would suit those who list that way, and wrong those who don't. It
-   would also need a way to put a name in the middle of a list.
-2. **Is a hard bounce soft enough?** With the ring under it, a hard drop's first bounce peaks above a
-   gentle landing for the Clover (117%), the Tern and the Anchor (112%) and the Pip (104%). What it
-   adds is 3 dB softer than that landing for the Clover, and 1.5 dB for junk. Weaker bounces would
-   widen the gap, but make the rattles harder to learn. This needs someone to listen.
-3. **Should an unfinished round be kept?** A reload or "Pack up" ends it without asking, and loses
-   the half-made list and the round's score so far. The round could be saved, or the page could ask.
-4. **Should the player be told of a save that can't be read?** The page starts them afresh without a
-   word. The old text stays in the browser's storage, under "progress.unread".
+Any street that's open for a round also offers a set, where you total a whole song by ear.
+
+- **Listening.** 3, 6 or 10 passersby come six seconds apart, each with an ordinary handful and never
+  a drill. Each handful is played once, whole and in order. Nothing on the screen gives it away, and
+  only the guitar can be sounded over it. "Pause", or hiding the tab, holds the next passerby until
+  "Carry on". Before the look down, "Pack up", a reload or another screen ends the set unsaved.
+- **Answering.** Type the takings in digits, from 0 to 9999. Anything else is refused with a reason,
+  and an accepted answer is final.
+- **Looking down.** Everything that fell lies in the case, under its exact total. Each passerby has a
+  row with the takings so far, and a button to hear that handful again.
+- **Keeping.** The last ten sets are listed under the streets, and each street shows its longest set
+  that was spot on. A set is saved once at most, and not at all if a handful couldn't be sounded. It
+  never changes what you practice, and "Forget my mix-ups" leaves it alone.
+
+## Limits
+
+- **A list's order doesn't count, so its pairing is a guess.** The page can drill a pair that was
+  never confused. Pip, Tern, Sol listed as Tern, Sol, Sol counts as a Pip taken for a Sol, though the
+  player may have missed the Pip and counted a bounce. Pip, Tern listed as Tern, Pip is spot on,
+  though both names may be swapped.
+- **A hard bounce can peak above a gentle landing.** With the ring under it, a hard drop's first
+  bounce does so for the Clover (117%), the Tern and the Anchor (112%) and the Pip (104%). What it
+  adds is 3 dB softer than that landing for the Clover, and 1.5 dB for junk.
+- **An unfinished round isn't kept.** A reload or "Pack up" ends it without asking, and loses the
+  half-made list and the round's score so far.
+- **A save that can't be read starts the player afresh,** without a word. The old text stays in the
+  browser's storage, under "progress.unread".
 
 ## The rules, and how they're checked
 
@@ -89,7 +102,7 @@ measuring the samples of up to eight of a kind, at generated gaps, forces and pl
 It's only tested that the marks keep a list's order unless leaving it gives fewer mistakes, that the
 other drills are shared out in proportion to the mix-ups, that the saved handfuls' marks are the ones
 that the next round is dealt from, and that the tables show the right numbers. Nothing shows that a
-pair in the marks is one that the player's ear really confused, which is the first question above.
+pair in the marks is one that the player's ear really confused, which is the first limit above.
 
 **The player's version differs only by their mistakes.** It's proved that it has just the things that
 they listed, that a name which is paired with a real drop changes only that drop's kind, and that a
@@ -133,6 +146,8 @@ and how hard the streets are haven't been judged by ear.
 - With several mistakes in one list, the page can't know which name was meant for which coin. It lines
   the list up with what fell, and pairs those that are nearest. So a miss and an unrelated extra in one
   list count as a mix-up, though either one alone doesn't.
+- A review says each mistake once, with its count. Once the player's version has played, the case
+  goes back to what fell.
 - Three of a round's five handfuls are drills, and only for pairs that turn up in that street.
 - Coins of one kind ring in step. So a second Moon joins the shimmer of the first, wherever that has
   got to, though its landing still stands out from its bounces.
