@@ -76,3 +76,16 @@ pub fn ranked(pairs: [Pair]) -> List<Pair> {
 pub fn times_marked(marks: [Mark], fell: Kind?, listed: Kind?) -> Int {
   marks.count(mark => mark.fell == fell and mark.listed == listed)
 }
+
+// The first mark of each different mistake.
+pub fn mistakes(marks: [Mark]) -> List<Mark> {
+  claim every mark in result { marks.has(mark) and not mark.is_right() }
+  claim every mark in marks { mark.is_right() or times_marked(result, mark.fell, mark.listed) == 1 }
+
+  var found = List<Mark>()
+  for mark in marks {
+    if not mark.is_right() and times_marked(found, mark.fell, mark.listed) == 0 { found.push(mark) }
+  }
+
+  found
+}

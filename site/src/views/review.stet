@@ -24,11 +24,16 @@ fn verdict(attempt: Attempt) -> Text {
 
 fn one(kind: Kind) -> Text { "{if kind == :anchor { "an" } else { "a" }} {kind.label}" }
 
-fn mistake_in(mark: Mark) -> Text {
+fn counted(kind: Kind, times: Int) -> Text {
+  if times == 1 { one(kind) } else { "{times} {kind.label}s" }
+}
+
+fn mistake_in(mark: Mark, times: Int) -> Text {
   match (mark.fell, mark.listed) {
-    (some(fell), some(listed)) => "You took {one(fell)} for {one(listed)}."
-    (some(fell), none) => "You missed {one(fell)}."
-    (none, some(listed)) => "You listed {one(listed)} too many."
+    (some(fell), some(listed)) if times == 1 => "You took {one(fell)} for {one(listed)}."
+    (some(fell), some(listed)) => "You took {counted(fell, times)} for {listed.label}s."
+    (some(fell), none) => "You missed {counted(fell, times)}."
+    (none, some(listed)) => "You listed {counted(listed, times)} too many."
     (none, none) => panic("every mark is about something")
   }
 }
@@ -44,9 +49,10 @@ pub view Review(playing: Round) {
   </div>
   <Comparison attempt={attempt}/>
   if not attempt.is_right() {
+    marks = attempt.marks()
     <ul class="list mistakes">
-      for i, mark in attempt.marks() key i {
-        if not mark.is_right() { <Mistake mark={mark}/> }
+      for i, mark in mixups.mistakes(marks) key i {
+        <Mistake mark={mark} times={mixups.times_marked(marks, mark.fell, mark.listed)}/>
       }
     </ul>
   }
@@ -101,9 +107,9 @@ view Slot(kind: Kind?) {
   </span>
 }
 
-view Mistake(mark: Mark) {
+view Mistake(mark: Mark, times: Int) {
   <li>
-    <span>{mistake_in(mark)}</span>
+    <span>{mistake_in(mark, times)}</span>
     if mixups.pair_in(mark) is some(pair) {
       <button
         class="small end"

@@ -1,4 +1,4 @@
-import test_tabs { css, role, wait }
+import test_tabs { BrowserTab, css, role, wait }
 import ../helpers { FakeSpeaker, answer, heard, last_played, start_round, worth_of }
 import ../rules/drops { Drop }
 import ../sound/speaker { Speaker }
@@ -94,3 +94,32 @@ test "the real handful is back in the case after a visit to another screen" {
   tab.click("Count")
   expect tab.texts(css(".takings")) == ["In the case {worth_of(fell)} pips"]
 }
+
+// Starts Quiet Lane rounds until one begins with these things, in any order.
+fn start_with(things: [Kind]) -> BrowserTab {
+  tab = start_round("Quiet Lane")
+  while not marking.is_all_right(heard(), things) {
+    tab.click("Pack up")
+    tab.click("Start busking")
+  }
+
+  tab
+}
+
+test "six Sols too many are one line" {
+  set_time_limit(120s)
+  tab = start_with([:pip, :sol])
+  answer(tab, [Kind.pip] + List.filled(7, Kind.sol))
+  expect tab.texts(css("h2")) == ["300 pips over"]
+  expect tab.texts(css(".mistakes li > span")) == ["You listed 6 Sols too many."]
+}
+
+test "each different mistake has a line and a count of its own" {
+  set_time_limit(120s)
+  tab = start_with([:pip, :pip])
+  answer(tab, List.filled(5, Kind.tern) + [:sol])
+  expect tab.texts(css(".mistakes li > span"))
+    == ["You took 2 Pips for Terns.", "You listed 3 Terns too many.", "You listed a Sol too many."]
+}
+
+expect mistake_in(Mark { place: 0, fell: :anchor, listed: none }, 3) == "You missed 3 Anchors."
