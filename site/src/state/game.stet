@@ -71,7 +71,7 @@ pub fn look_down() {
     [playing.real_clip(), playing.version_clip()]
   }
 
-  playback.play(clips)
+  playback.play(clips, left_in_case: playing.real_clip())
 
   // Saving comes last. A panic would undo the mark but not the save, and the next look would save
   // the same handful again.
@@ -106,5 +106,6 @@ pub fn hear_handful() {
 }
 
 pub fn hear_version() {
-  if @reviewed is some(playing) { playback.play([playing.version_clip()]) }
+  playing = @reviewed else return
+  playback.play([playing.version_clip()], left_in_case: playing.real_clip())
 }

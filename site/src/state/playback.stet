@@ -36,13 +36,15 @@ pub fn clear() {
   @clip = none
 }
 
-// Puts a clip's coins in the case without a sound.
+// Puts a clip's coins in the case without a sound. The clock is set a second past its end, since a
+// landing's ripple can outlast a short ring.
 pub fn lay_out(still: Clip) {
   @clip = still
-  @ms = still.length_ms()
+  @ms = still.length_ms() + 1000
 }
 
-pub action play(clips: List<Clip>) {
+// Once they have all played, `left_in_case` takes the place of the last.
+pub action play(clips: List<Clip>, left_in_case: Clip? = none) {
   restart if running
 
   for next in clips {
@@ -51,6 +53,8 @@ pub action play(clips: List<Clip>) {
     @has_no_sound = not send_to_speaker(next)
     await follow(next.length_ms())
   }
+
+  if left_in_case is some(still) { lay_out(still) }
 }
 
 fn send_to_speaker(next: Clip) -> Bool { Speaker.play(next.audible()) }

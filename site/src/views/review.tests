@@ -1,4 +1,4 @@
-import test_tabs { BrowserTab, css, role, wait }
+import test_tabs { BrowserTab, becomes_true, css, role, wait }
 import ../helpers { FakeSpeaker, answer, heard, last_played, start_round, worth_of }
 import ../rules/drops { Drop }
 import ../sound/speaker { Speaker }
@@ -12,6 +12,8 @@ fn absent_from(fell: [Kind]) -> Kind {
     else panic("six coins can't all be in five things")
 }
 
+fn takings(tab: BrowserTab) -> List<Text> { tab.texts(css(".takings")) }
+
 test "looking down plays the real handful and then the player's, which differs only by their mistake" {
   tab = start_round("Station Steps")
   real = last_played()
@@ -20,9 +22,8 @@ test "looking down plays the real handful and then the player's, which differs o
   answer(tab, listed)
   expect last_played() == real and tab.texts(css(".playing")) == ["What fell"]
 
-  wait(10s)
+  expect becomes_true(10s, () => takings(tab) == ["Your version {worth_of(listed)} pips"])
   expect last_played() == [Drop { ..real[0], kind: wrong }] + real[1..]
-  expect tab.texts(css(".takings")) == ["Your version {worth_of(listed)} pips"]
 
   tab.click("What fell")
   expect last_played() == real
@@ -56,8 +57,7 @@ test "the lists are lined up, totaled and printed, and a mix-up can be compared"
 test "a version with eight Sols comes to 400 pips, and doesn't clip" {
   tab = start_round("Festival Night")
   answer(tab, List.filled(8, Kind.sol))
-  wait(15s)
-  expect tab.texts(css(".takings")) == ["Your version 400 pips"]
+  expect becomes_true(15s, () => takings(tab) == ["Your version 400 pips"])
   expect heard() == List.filled(8, Kind.sol)
   sound = synth.render(last_played())
   expect sound.left.all(it => it.abs() < 0.86) and sound.right.all(it => it.abs() < 0.86)
@@ -123,3 +123,17 @@ test "each different mistake has a line and a count of its own" {
 }
 
 expect mistake_in(Mark { place: 0, fell: :anchor, listed: none }, 3) == "You missed 3 Anchors."
+
+test "once the player's version has played, the case silently shows what fell" {
+  set_time_limit(120s)
+  tab = start_with([:pip, :sol])
+  tab.set_frame_rate(4)
+  for name in ["Pip"] + List.filled(7, "Sol") { tab.click("Add {name}") }
+  for button in ["Look down", "Your version"] {
+    tab.click(button)
+    expect becomes_true(15s, () => takings(tab) == ["Your version 351 pips"])
+    wait(4s)
+    expect takings(tab) == ["In the case 51 pips"] and tab.count(css(".dropped")) == 2
+    expect heard().size == 8 and tab.count(css(".playing, .amount")) == 0
+  }
+}
