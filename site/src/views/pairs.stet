@@ -15,9 +15,15 @@ PairRow is fields.Fields
 // Eight kinds make 28 pairs. A table that isn't paged has fixed columns, which cut names short.
 const one_page = data_table.Query { page_size: 28 }
 
+// The rest wait behind a button, so that they don't push what follows off the screen.
+const rows_at_first = 5
+
 // `confusions` has each pair once for every time that it was confused.
 pub view PairTable(confusions: [Pair]) {
-  live rows = mixups.ranked(confusions).map(pair => PairRow {
+  var shows_all = false
+  live ranked = mixups.ranked(confusions)
+  live shown = if @shows_all { @ranked.size } else { min(@ranked.size, rows_at_first) }
+  live rows = @ranked[..@shown].map(pair => PairRow {
     first: pair.first,
     second: pair.second,
     label: pair.label(),
@@ -42,6 +48,11 @@ pub view PairTable(confusions: [Pair]) {
       }
     }
   </data_table.Table>
+  if @ranked.size > rows_at_first {
+    <button class="small" aria-expanded={@shows_all} on.click={@shows_all = not @shows_all}>
+      if @shows_all { "Show just the worst {rows_at_first}" } else { "Show all {@ranked.size} pairs" }
+    </button>
+  }
 }
 
 view Compare(pair: Pair) {

@@ -1,4 +1,4 @@
-import test_tabs { css, open_tab, role }
+import test_tabs { BrowserTab, css, open_tab, role }
 import ../helpers { FakeSpeaker, heard, open_with_history }
 import ../rules/round { Attempt }
 import ../sound/speaker { Speaker }
@@ -61,4 +61,30 @@ test "mix-ups are forgotten only once the player has confirmed it" {
   expect tab.count(css(".new")) == 0
   tab.click("Mix-ups")
   expect tab.count(role(:table)) == 0
+}
+
+// The Mix-ups screen of someone who has taken a Pip for this many other kinds.
+fn open_with_pairs(count: Int) -> BrowserTab {
+  tab = open_with_history(Kind.all[1..=count].map(kind => Attempt { fell: [:pip], listed: [kind] }))
+  tab.click("Mix-ups")
+  tab
+}
+
+fn whole_rows(tab: BrowserTab) -> Int {
+  table = tab.bounding_box(css(".pairs"))
+  rows = tab.bounding_boxes(css(".pairs tr:has(.pair)"))
+  expect rows.all(row => row.y + row.height <= table.y + table.height)
+  rows.size
+}
+
+test "no row of pairs is cut, and a button says when there are more than five" {
+  tab = open_with_pairs(7)
+  expect whole_rows(tab) == 5
+  tab.click("Show all 7 pairs")
+  expect whole_rows(tab) == 7
+  tab.click("Show just the worst 5")
+  expect whole_rows(tab) == 5 and tab.count(css("[aria-expanded]")) == 1
+
+  fewer = open_with_pairs(5)
+  expect whole_rows(fewer) == 5 and fewer.count(css("[aria-expanded]")) == 0
 }
