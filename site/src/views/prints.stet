@@ -11,6 +11,18 @@ import ./voiceprint { Voiceprint }
 // Every kind alone fits in this time, so their prints share a scale.
 const shortest_span_ms = 3200
 
+// prints.css has the same query.
+const narrow = "(max-width: 30rem)"
+
+var is_narrow = false
+
+task follow_width {
+  loop {
+    @is_narrow = Window.matches_media(narrow)
+    await Window.wait_for(["resize"])
+  }
+}
+
 fn names_of(handful: [Drop]) -> Text { handful.map(drop => drop.kind.label).join(", ") }
 
 pub view Prints() {
@@ -41,7 +53,7 @@ view Lane(clip: Clip, span_ms: Int, title: Str) {
       drops={clip.visible()}
       span_ms={span_ms}
       playhead_ms={if playback.is_playing(clip.cue) { playback.ms } else { none }}
-      height={140.0}
+      frame={if @is_narrow { :phone } else { :paired }}
       label="Voiceprint of {title}: {names_of(clip.visible())}"
     />
     <figcaption>{title}</figcaption>
@@ -55,7 +67,7 @@ view LatestPrint() {
       drops={playback.visible}
       span_ms={max(shortest_span_ms, tones.silent_ms(playback.visible))}
       playhead_ms={if playback.play.running { playback.ms } else { none }}
-      height={200.0}
+      frame={:single}
       label="Voiceprint: {if playback.visible.is_empty() { "nothing yet" } else { names_of(playback.visible) }}"
     />
     <figcaption>

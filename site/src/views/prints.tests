@@ -1,5 +1,5 @@
 import test_tabs { BrowserTab, css, open_tab, role, wait }
-import ../helpers { FakeSpeaker }
+import ../helpers { FakeSpeaker, answer, start_round }
 import ../sound/speaker { Speaker }
 
 with test_tabs, Speaker = FakeSpeaker {}
@@ -41,4 +41,16 @@ test "the playhead shows only while the sound plays" {
   expect tab.count(css(".playhead")) == 1
   wait(2s)
   expect tab.count(css(".playhead")) == 0
+}
+
+test "a review's prints are as tall on a phone as on a desktop, and their words as large" {
+  tab = start_round("Festival Night")
+  answer(tab, [:pip])
+  for width in [1280, 390, 360, 1280] {
+    tab.resize(width, 800)
+    prints = tab.bounding_boxes(css(".lane svg"))
+    expect prints.size == 2 and prints.all(print => 135.0 < print.height < 220.0)
+    labels = tab.bounding_boxes(css(".lane text"))
+    expect labels.size == 8 and labels.all(label => label.height >= 10.0)
+  }
 }
