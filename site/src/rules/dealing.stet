@@ -1,4 +1,4 @@
-// Makes up a round's handfuls, and builds most of them on the pairs that the player has confused.
+// Makes up handfuls, and builds most of a round's on the pairs that the player has confused.
 import random { Rng }
 import ./drops { Drop, kinds_of }
 import ./kinds { Kind, count_of }
@@ -69,6 +69,24 @@ pub fn deal_round(street: Street, marks: [Mark], edit rng: Rng) -> List<Handful>
   }
 
   prove handfuls.map(handful => handful.drill) == drills
+  handfuls
+}
+
+// A set has no drills, so it's dealt without a look at the player's marks.
+pub fn deal_set(street: Street, length: Size, edit rng: Rng) -> List<Handful> {
+  claim result.size == length
+  claim every handful in result {
+    handful.drill is none and suits(handful, street) and lands_in_turn(handful.drops)
+  }
+
+  claim never panics
+
+  var handfuls = List<Handful>()
+  for _ in 0..length {
+    things = choose_things(street, none, edit rng)
+    handfuls.push(Handful { drops: toss(things, street, edit rng) })
+  }
+
   handfuls
 }
 

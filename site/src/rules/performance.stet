@@ -1,0 +1,91 @@
+// A performance is one set as it's played. Its passersby come in turn, and then the player names
+// the takings and looks down.
+import ./clips { Clip }
+import ./dealing { Handful }
+import ./streets { Street }
+
+pub const passerby_time = 6s
+
+// How many passersby a set has.
+pub type Length = Int where it == 3 or it == 6 or it == 10
+
+pub const lengths: List<Length> = [3, 6, 10]
+
+// A set stays `between` two passersby only while it's paused.
+pub type Phase = between | passing | answering
+
+// `come` is how many passersby have come so far, and `was_silent` says that a handful couldn't be
+// sounded.
+pub type Performance {
+  pub readonly street: Street,
+  pub readonly length: Length,
+  pub readonly come: Size = 0,
+  pub readonly phase: Phase = :between,
+  pub readonly is_paused: Bool = false,
+  pub readonly was_silent: Bool = false,
+  handfuls: List<Handful>,
+}
+  claim @come <= @length and @handfuls.size == @length
+  claim if @phase == :between { @come < @length }
+
+  // Nobody is asked for the takings before every passerby has come.
+  claim if @phase is not (:between | :passing) { @come == @length }
+
+pub fn Performance.new(
+  street: Street,
+  length: Length,
+  take handfuls: List<Handful>,
+) -> Performance {
+  require handfuls.size == length
+  claim result.street == street and result.handfuls == handfuls
+  claim result.come == 0 and result.phase == :between and not result.is_paused
+
+  Performance { street, length, handfuls }
+}
+
+// Brings on the next passerby, if one is due. Before the look down, this is the only way to get at
+// a handful, so each is given out once, whole and in order.
+pub fn Performance.bring_next(edit self) -> Clip? {
+  spec before = old self
+  claim (result is not none) == (before.phase == :between and not before.is_paused)
+  claim if result is some(clip) {
+    clip.audible() == before.handfuls[before.come].drops
+      and identical(self, Performance { ..before, come: before.come + 1, phase: :passing })
+  } else {
+    identical(self, before)
+  }
+
+  // To a view, it's just like a handful of nothing.
+  claim if result is some(clip) { clips.look_alike(clip, Clip(:unseen, [])) }
+
+  if @phase != :between or @is_paused { return none }
+  @come += 1
+  @phase = :passing
+  Clip(:unseen, @handfuls[@come - 1].drops)
+}
+
+// The present passerby's time is up. A pause holds only a passerby, and not the question.
+pub fn Performance.see_off(edit self) {
+  claim identical(self, Performance { ..old self, phase: @phase })
+  claim if old @phase == :passing {
+    @phase == (if @come == @length { Phase.answering } else { Phase.between })
+  } else {
+    @phase == old @phase
+  }
+
+  if @phase == :passing {
+    @phase = if @come < @length { :between } else { :answering }
+  }
+}
+
+pub fn Performance.set_paused(edit self, is_paused: Bool) {
+  claim identical(self, Performance { ..old self, is_paused })
+
+  @is_paused = is_paused
+}
+
+pub fn Performance.note_silence(edit self) {
+  claim identical(self, Performance { ..old self, was_silent: true })
+
+  @was_silent = true
+}

@@ -1,0 +1,39 @@
+import random
+import ./drops { Drop, kinds_of }
+import ./kinds { Kind }
+import ./tones
+
+const fell: List<List<Kind>> = [[:pip, :tern], [:sol, :button, :tern], [:tern, :tern, :pip]]
+
+fn lane_set() -> Performance {
+  Performance(:lane, 3, fell.map(things => Handful { drops: things.map(kind => Drop { kind }) }))
+}
+
+test "each passerby waits for the last to go, and for a pause to end" {
+  var playing = lane_set()
+  for things in fell {
+    playing.set_paused(true)
+    expect playing.bring_next() is none
+    playing.set_paused(false)
+    clip = playing.bring_next() else panic("a passerby is due")
+    expect kinds_of(clip.audible()) == things and clip.visible() == []
+    expect playing.bring_next() is none
+    playing.see_off()
+  }
+
+  expect playing.phase == :answering
+  expect playing.bring_next() is none
+}
+
+test "a set has all of its street's kinds, and each handful rings out before the next comes" {
+  street = each(Street.all)
+  var rng = random.new(7)
+  handfuls = dealing.deal_set(street, 1000, edit rng)
+  expect street.kinds().all(kind => handfuls.any(handful => kinds_of(handful.drops).has(kind)))
+  expect handfuls.all(handful => tones.silent_ms(handful.drops) < passerby_time.ms())
+
+  // This is the last landing of the fullest handful, with every gap at its longest.
+  at_ms = 700 + (street.most - 1) * street.gap_ms * 140 / 100
+  expect tones.silent_ms(Kind.all.map(kind => Drop { kind, at_ms, force: 100 }))
+    < passerby_time.ms()
+}
