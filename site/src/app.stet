@@ -1,12 +1,15 @@
 import widgets/dialog
 import widgets/tabs
 import ./rules/clips { Clip }
+import ./rules/performance { Performance }
 import ./rules/progress { Progress }
 import ./rules/round { Marked, Round }
 import ./sound/speaker { Speaker, WebSpeaker }
+import ./state/crowd { Crowd, RandomCrowd }
 import ./state/game { Screen }
 import ./state/playback
 import ./state/player
+import ./state/sets
 import ./views/count { Count }
 import ./views/keys { KeysButton }
 import ./views/learn { Learn }
@@ -14,12 +17,13 @@ import ./views/prints { Prints }
 import ./views/record { Record }
 import ./views/stage { Stage }
 
-with Speaker = WebSpeaker {}
+with Speaker = WebSpeaker {}, Crowd = RandomCrowd {}
 
 // Until the player looks down, a handful's drops go only to the speaker. No view can get them by
 // asking for the sound, or by looking down on a copy of the round.
 claim never uses Clip.audible except [playback.send_to_speaker]
 claim never uses Round.look_down except [game.mark_current]
+claim never uses Performance.bring_next except [sets.bring_next]
 
 // Each handful that's marked has to be handed in once, and that's the only way for one to be saved.
 claim never uses Marked.hand_in except [player.record]

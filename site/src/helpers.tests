@@ -1,10 +1,14 @@
 import json
 import test_tabs { BrowserTab, open_blank_tab }
+import ./rules/dealing { Handful }
 import ./rules/drops { Drop }
 import ./rules/kinds { Kind }
+import ./rules/performance { Length }
 import ./rules/progress { Progress }
 import ./rules/round { Attempt }
+import ./rules/streets { Street }
 import ./sound/speaker { Speaker }
+import ./state/crowd { Crowd }
 
 // A speaker that makes no sound, so that a test can ask what it was given.
 pub data FakeSpeaker { works: Bool = true }
@@ -13,6 +17,26 @@ pub FakeSpeaker is Speaker {
   fn play(self, _drops: List<Drop>) -> Bool { @works }
   fn stop(self) {}
   fn set_guitar(self, is_on: Bool) -> Bool { is_on and @works }
+}
+
+// Passersby who toss these things in turn, over and over. The usual three come to 72 pips.
+pub data FakeCrowd {
+  tosses: List<List<Kind>> = [[:pip, :tern], [:sol, :button, :tern], [:tern, :tern, :pip]],
+}
+
+pub FakeCrowd is Crowd {
+  fn handfuls(self, _street: Street, length: Length) -> List<Handful> {
+    List.filled_by(length, place => {
+      things = @tosses[place % @tosses.size]
+      Handful {
+        drops: List.filled_by(things.size, i => Drop {
+          kind: things[i],
+          at_ms: 700 + (200 + place) * i,
+          force: 60 + place + 5 * i,
+        }),
+      }
+    })
+  }
 }
 
 pub fn last_played() -> List<Drop> {
@@ -42,6 +66,13 @@ pub fn start_round(street: Str, history: List<Attempt> = []) -> BrowserTab {
   tab.click("Count")
   tab.click(street)
   tab.click("Start busking")
+  tab
+}
+
+pub fn start_set(street: Str, length: Length) -> BrowserTab {
+  tab = open_with_history([])
+  tab.set_frame_rate(2)
+  for target in ["Count", street, "{length}", "Play a set"] { tab.click(target) }
   tab
 }
 

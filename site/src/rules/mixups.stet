@@ -80,7 +80,9 @@ pub fn times_marked(marks: [Mark], fell: Kind?, listed: Kind?) -> Int {
 // The first mark of each different mistake.
 pub fn mistakes(marks: [Mark]) -> List<Mark> {
   claim every mark in result { marks.has(mark) and not mark.is_right() }
-  claim every mark in marks { mark.is_right() or times_marked(result, mark.fell, mark.listed) == 1 }
+  claim every mark in marks {
+    mark.is_right() or times_marked(result, mark.fell, mark.listed) == 1
+  }
 
   var found = List<Mark>()
   for mark in marks {

@@ -7,6 +7,7 @@ import ../rules/round { Marked, Round }
 import ../rules/streets { Street }
 import ./playback
 import ./player
+import ./sets
 
 pub table Screen | label: Str {
   learn          | "Learn"
@@ -32,17 +33,20 @@ tested claim if @screen == :count and @current?.phase is some(:listening) {
   playback.visible.is_empty()
 }
 
-// A round waits while the player is on another screen, so they can go and check a coin.
+// A round waits while the player is on another screen, so they can go and check a coin. A set
+// doesn't.
 pub fn show(next: Screen) {
   if next == @screen { return }
   @screen = next
   playback.clear()
   if @reviewed is some(playing) { playback.lay_out(playing.real_clip()) }
+  sets.end()
 }
 
 pub fn choose(next: Street) {
   @street = next
   @current = none
+  sets.end()
   playback.clear()
 }
 
@@ -52,6 +56,10 @@ pub fn start() {
   var rng = random.new(Random.bytes(8).load_le64(0))
   @current = Round(@street, dealing.deal_round(@street, player.marks, edit rng))
   hear_handful()
+}
+
+pub fn start_set() {
+  if @unheard.is_empty() { sets.start(@street) } else { choose(@street) }
 }
 
 pub fn add(kind: Kind) {

@@ -1,9 +1,11 @@
 // Where the player picks a street, and hears any of its kinds that are new to them.
 import ../rules/dealing { handfuls_in_round }
 import ../rules/kinds { Kind }
+import ../rules/performance
 import ../rules/streets { Street }
 import ../state/game
 import ../state/player
+import ../state/sets
 import ./coin { Coin }
 import ./focus
 import ./learn { Card }
@@ -20,7 +22,12 @@ pub fn start() {
   focus.to_heading()
 }
 
-// Leaves any round, and comes back here with this street chosen.
+pub fn start_set() {
+  game.start_set()
+  focus.to_heading()
+}
+
+// Leaves any round or set, and comes back here with this street chosen.
 pub fn go_to(street: Street) {
   game.choose(street)
   focus.to_heading()
@@ -43,6 +50,25 @@ pub view ChooseStreet() {
     }
   </div>
   <Introductions key={game.street} unheard={game.unheard}/>
+  <SetOffer/>
+}
+
+view SetOffer() {
+  <hgroup>
+    <h3>"Or total a whole song"</h3>
+    <p>"A set has no list and no replays. Add it all up by ear, and name the takings."</p>
+  </hgroup>
+  <div class="row">
+    <button disabled={not game.unheard.is_empty()} on.click={start_set()}>"Play a set"</button>
+    <div class="segmented" role="group" aria-label="Passersby in a set">
+      for length in performance.lengths {
+        <button aria-pressed={length == sets.length} on.click={sets.choose_length(length)}>
+          "{length}"
+        </button>
+      }
+    </div>
+    <span class="muted" aria-hidden="true">"passersby"</span>
+  </div>
 }
 
 view StreetCard(street: Street) {

@@ -1,14 +1,20 @@
-// The screen where a round is chosen and played.
+// The screen where a round or a set is chosen and played.
 import ../rules/round { Round }
 import ../state/game
+import ../state/sets
 import ./choose { ChooseStreet }
 import ./listen { Listen }
+import ./perform { Perform }
 import ./review { Review }
 import ./summary { Summary }
 
 pub view Count() {
   match game.current {
-    none => <ChooseStreet/>
+    none => if sets.current is some(playing) {
+      <Perform playing={playing}/>
+    } else {
+      <ChooseStreet/>
+    }
     some(played) if played.phase == :finished => <Summary played={played}/>
     some(playing) => {
       <RoundBar playing={playing}/>

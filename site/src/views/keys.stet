@@ -5,6 +5,7 @@ import widgets/shortcuts { Command, KeyCaps }
 import ../rules/kinds { Kind }
 import ../rules/round { Round }
 import ../state/game
+import ../state/sets
 import ./learn
 import ./listen
 import ./review
@@ -27,6 +28,7 @@ live commands =
 
 fn screen_commands() -> List<Command<Shortcut>> {
   if game.screen != :count { return hearing_commands() }
+  if sets.current is not none { return [] }
   playing = game.current else return hearing_commands()
   match playing.phase {
     :listening => listing_commands(playing)

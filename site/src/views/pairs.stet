@@ -50,7 +50,11 @@ pub view PairTable(confusions: [Pair]) {
   </data_table.Table>
   if @ranked.size > rows_at_first {
     <button class="small" aria-expanded={@shows_all} on.click={@shows_all = not @shows_all}>
-      if @shows_all { "Show just the worst {rows_at_first}" } else { "Show all {@ranked.size} pairs" }
+      if @shows_all {
+        "Show just the worst {rows_at_first}"
+      } else {
+        "Show all {@ranked.size} pairs"
+      }
     </button>
   }
 }

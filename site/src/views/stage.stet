@@ -1,8 +1,10 @@
 // The picture of what the busker sees. The street is drawn above the case, and the view slides from
 // one to the other.
+import ../rules/clips
 import ../rules/drops
 import ../state/game
 import ../state/playback
+import ../state/sets
 import ./case { Case }
 import ./coin
 import ./people { Passerby }
@@ -11,6 +13,11 @@ import ./street { StreetScene }
 pub view Stage() {
   live has_coins = not playback.visible.is_empty()
   live is_looking_up = game.screen == :count and not @has_coins
+  live place: Int? = if sets.current is some(playing) {
+    playing.come - 1
+  } else {
+    game.current?.place
+  }
 
   <div class="stage">
     <svg
@@ -23,11 +30,11 @@ pub view Stage() {
         <Case drops={playback.visible} ms={playback.ms}/>
         <g transform="translate(0 -400)">
           <StreetScene street={game.street}/>
-          if playback.is_playing(:unseen) and game.current is some(playing) {
+          if playback.is_playing(:unseen) and @place is some(place) {
             <Passerby
-              number={playing.place + Int(playing.street)}
+              number={place + Int(game.street)}
               ms={playback.ms}
-              crossing_ms={playing.real_clip().length_ms()}
+              crossing_ms={clips.unseen_ms}
             />
           }
         </g>

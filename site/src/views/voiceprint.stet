@@ -12,9 +12,9 @@ const highest_hertz = 9600.0
 // A print is scaled to fit, so one with less width has larger words and coins. Those coins take two
 // rows along the top, or they would hide each other.
 pub table Frame | width: F64 | height: F64 | coin_rows: Int {
-  single | 640.0 | 200.0 | 1
-  paired | 640.0 | 140.0 | 1
-  phone | 320.0 | 180.0 | 2
+  single        | 640.0      | 200.0       | 1
+  paired        | 640.0      | 140.0       | 1
+  phone         | 320.0      | 180.0       | 2
 }
 
 const coin_row_height = 20
@@ -24,12 +24,15 @@ pub view Voiceprint(drops: [Drop], span_ms: Int, playhead_ms: Int?, frame: Frame
   live scale = Scale { span_ms, frame }
 
   (width, height) = (frame.width, frame.height)
+
   <svg viewBox="0 0 {width} {height}" role="img" aria-label={label}>
     for hertz in [1000, 2000, 4000, 8000] {
       <line class="guide" x1="0" x2={width - 44.0} y1={@scale.y(hertz)} y2={@scale.y(hertz)}/>
       <text x={width - 8.0} y={@scale.y(hertz) + 3.5}>"{hertz / 1000} kHz"</text>
     }
-    for i, drop in drops key i { <Trace drop={drop} row={i % frame.coin_rows} scale={@scale}/> }
+    for i, drop in drops key i {
+      <Trace drop={drop} row={i % frame.coin_rows} scale={@scale}/>
+    }
     if playhead_ms is some(ms) {
       <line class="playhead" x1={@scale.x(ms)} x2={@scale.x(ms)} y1="0" y2={height}/>
     }
@@ -42,7 +45,9 @@ view Trace(drop: Drop, row: Int, scale: Scale) {
       <path class="tone" d={partial.pulses.map(pulse => streak(partial, pulse, scale)).join(" ")}/>
     }
     <path class="ticks" d={rattle.strikes(drop).map(strike => tick(strike, scale)).join(" ")}/>
-    <g transform="translate({scale.x(drop.at_ms)} {16 + coin_row_height * row}) scale(0.38)"><Face kind={drop.kind}/></g>
+    <g transform="translate({scale.x(drop.at_ms)} {16 + coin_row_height * row}) scale(0.38)">
+      <Face kind={drop.kind}/>
+    </g>
   </g>
 }
 

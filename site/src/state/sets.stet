@@ -1,0 +1,56 @@
+// The set that's being played, and the clock that brings on its passersby.
+import ../rules/clips { Clip }
+import ../rules/performance { Length, Performance, passerby_time }
+import ../rules/streets { Street }
+import ./crowd { Crowd }
+import ./playback
+
+pub var length: Length = 3
+pub var current: Performance? = none
+
+pub fn choose_length(next: Length) { @length = next }
+
+pub fn start(street: Street) {
+  end()
+  @current = Performance(street, @length, Crowd.handfuls(street, @length))
+  bring_passersby()
+}
+
+pub fn end() {
+  bring_passersby.stop()
+  @current = none
+}
+
+pub fn set_paused(is_paused: Bool) {
+  if edit @current is some(playing) { playing.set_paused(is_paused) }
+  if not is_paused { bring_passersby() }
+}
+
+// This goes on until the set is over, or a passerby is held.
+action bring_passersby() {
+  skip if running
+
+  while bring_next() is some(clip) {
+    // The time runs from before the sound is made, since a fuller handful takes longer to make.
+    due = Clock.monotonic() + passerby_time
+    playback.play([clip])
+    if playback.has_no_sound { note_silence() }
+    await sleep(due - Clock.monotonic())
+    if edit @current is some(playing) { playing.see_off() }
+  }
+}
+
+fn bring_next() -> Clip? {
+  if edit @current is some(playing) { playing.bring_next() } else { none }
+}
+
+fn note_silence() {
+  if edit @current is some(playing) { playing.note_silence() }
+}
+
+task pause_when_hidden {
+  loop {
+    await Window.wait_for(["visibilitychange"])
+    if not Window.is_visible() { set_paused(true) }
+  }
+}

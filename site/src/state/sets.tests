@@ -1,0 +1,123 @@
+import test_tabs { BrowserTab, css, open_tab, wait }
+import ../helpers { FakeCrowd, FakeSpeaker, heard, start_set }
+import ../rules/drops
+import ../sound/speaker { Speaker }
+
+with test_tabs, Speaker = FakeSpeaker {}
+
+fn plays() -> Int { Speaker.play.calls.size }
+
+// The heading changes to this after just so long.
+fn expect_after(tab: BrowserTab, time: Duration, heading: Str) {
+  wait(time - 1ms)
+  expect tab.texts(css("h2")) != [heading]
+  wait(1ms)
+  expect tab.texts(css("h2")) == [heading]
+}
+
+test "a set is offered once its street is open, with 3 chosen at first" {
+  tab = open_tab("/")
+  tab.click("Count")
+  for name in ["Pip", "Tern", "Sol", "Button"] {
+    expect tab.is_disabled("Play a set")
+    tab.click("Hear the {name}")
+  }
+
+  expect tab.texts(css(".segmented button")) == ["3", "6", "10"]
+  tab.click("Play a set")
+  expect tab.texts(css("h2")) == ["Passerby 1 of 3"] and tab.count(css(".passerby")) == 1
+}
+
+test "passersby come every six seconds, and no key adds to their sound or cuts it short"
+    with Crowd = FakeCrowd {} {
+  tab = start_set("Quiet Lane", 6)
+  stops = Speaker.stop.calls.size
+  for number in 1..=6 {
+    wait(1s)
+    for key in ["r", "s", "d", "n", "y"] { tab.press(key) }
+    tab.click("Guitar")
+    expect plays() == number and heard() == FakeCrowd {}.tosses[(number - 1) % 3]
+    expect_after(
+      tab,
+      5s,
+      if number < 6 { "Passerby {number + 1} of 6" } else { "What did you take?" },
+    )
+  }
+
+  wait(20s)
+  expect plays() == 6 and Speaker.stop.calls.size == stops and Speaker.set_guitar.calls.size == 6
+}
+
+test "a pause that ends before the next passerby is due changes nothing" {
+  tab = start_set("Quiet Lane", 6)
+  wait(7s)
+  tab.click("Pause")
+  wait(1s)
+  tab.click("Carry on")
+  expect_after(tab, 4s, "Passerby 3 of 6")
+  expect plays() == 3
+}
+
+test "a pause or a hidden tab lets a passerby finish, and holds the next until Carry on" {
+  tab = start_set("Quiet Lane", 6)
+  stops = Speaker.stop.calls.size
+  is_hidden = each(false, true)
+  wait(7s)
+  if is_hidden { tab.hide() } else { tab.click("Pause") }
+  wait(43s)
+  if is_hidden { tab.show() }
+  wait(10s)
+  expect plays() == 2 and tab.texts(css("h2")) == ["Passerby 2 of 6"]
+  tab.click("Carry on")
+  expect plays() == 3 and tab.texts(css("h2")) == ["Passerby 3 of 6"]
+  expect_after(tab, 24s, "What did you take?")
+  expect plays() == 6 and Speaker.stop.calls.size == stops
+}
+
+test "a pause during the last passerby doesn't hold the question" {
+  tab = start_set("Quiet Lane", 3)
+  wait(13s)
+  tab.click("Pause")
+  expect_after(tab, 5s, "What did you take?")
+}
+
+test "leaving ends a set and saves nothing, and the next set keeps its own time" {
+  tab = start_set("Quiet Lane", 3)
+  saved = tab.stored(:local, "progress")
+  wait(each(7s, 19s))
+  (played, stops) = (plays(), Speaker.stop.calls.size)
+  way = each("Learn", "Mix-ups", "Pack up", "reload")
+  if way == "reload" { tab.reload() } else { tab.click(way) }
+  expect way == "reload" or Speaker.stop.calls.size > stops
+  tab.click("Count")
+  wait(each(1s, 20s))
+  expect plays() == played and tab.texts(css("h2")) == ["Where will you play?"]
+  expect tab.stored(:local, "progress") == saved
+
+  tab.click("Play a set")
+  expect_after(tab, 6s, "Passerby 2 of 3")
+}
+
+// The words on the page, how much is drawn and where the passerby is, at each second of a set.
+fn watch_set(tab: BrowserTab) -> List<(Text, Int, Text?)> {
+  var seen = List<(Text, Int, Text?)>()
+  for _ in 0..20 {
+    wait(1s)
+    is_there = tab.count(css(".passerby")) == 1
+    place = if is_there { tab.attribute(css(".passerby"), "transform") } else { none }
+    seen.push((tab.screen(), tab.count(css("body *")), place))
+    expect tab.count(css(".dropped, .trace, .takings")) == 0
+  }
+
+  seen
+}
+
+test "a set looks the same whatever falls" {
+  tab = start_set("Festival Night", 3)
+  first_seen = watch_set(tab)
+  for target in ["Pack up", "Play a set"] { tab.click(target) }
+  expect watch_set(tab) == first_seen
+
+  fell = Speaker.play.calls.map(call => drops.kinds_of(call.args.drops))
+  expect fell[..3] != fell[3..] and fell.all(things => 4 <= things.size <= 6)
+}
