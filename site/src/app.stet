@@ -24,6 +24,7 @@ with Speaker = WebSpeaker {}, Crowd = RandomCrowd {}
 claim never uses Clip.audible except [playback.send_to_speaker]
 claim never uses Round.look_down except [game.mark_current]
 claim never uses Performance.bring_next except [sets.bring_next]
+claim never uses Performance.look_down except [sets.look_down]
 
 // Each handful that's marked has to be handed in once, and that's the only way for one to be saved.
 claim never uses Marked.hand_in except [player.record]

@@ -1,5 +1,5 @@
 import json
-import test_tabs { BrowserTab, open_blank_tab }
+import test_tabs { BrowserTab, open_blank_tab, wait }
 import ./rules/dealing { Handful }
 import ./rules/drops { Drop }
 import ./rules/kinds { Kind }
@@ -74,6 +74,15 @@ pub fn start_set(street: Str, length: Length) -> BrowserTab {
   tab.set_frame_rate(2)
   for target in ["Count", street, "{length}", "Play a set"] { tab.click(target) }
   tab
+}
+
+pub const takings_field = "The takings, in pips"
+
+// Waits for this many passersby, and then answers.
+pub fn finish_set(tab: BrowserTab, passersby: Int, typed: Str) {
+  wait(6s * passersby)
+  tab.type(takings_field, typed)
+  tab.click("Look down")
 }
 
 pub fn answer(tab: BrowserTab, listed: [Kind]) {

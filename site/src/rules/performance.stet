@@ -1,7 +1,10 @@
 // A performance is one set as it's played. Its passersby come in turn, and then the player names
 // the takings and looks down.
+import ./answers { Answer }
 import ./clips { Clip }
 import ./dealing { Handful }
+import ./drops { Drop, kinds_of }
+import ./kinds
 import ./streets { Street }
 
 pub const passerby_time = 6s
@@ -11,8 +14,13 @@ pub type Length = Int where it == 3 or it == 6 or it == 10
 
 pub const lengths: List<Length> = [3, 6, 10]
 
+// A set that the player has looked down at.
+pub data Outcome { street: Street, length: Length, takings: Int, answer: Answer }
+
+pub fn Outcome.is_spot_on(self) -> Bool { @answer == @takings }
+
 // A set stays `between` two passersby only while it's paused.
-pub type Phase = between | passing | answering
+pub type Phase = between | passing | answering | looking
 
 // `come` is how many passersby have come so far, and `was_silent` says that a handful couldn't be
 // sounded.
@@ -23,6 +31,7 @@ pub type Performance {
   pub readonly phase: Phase = :between,
   pub readonly is_paused: Bool = false,
   pub readonly was_silent: Bool = false,
+  pub readonly outcome: Outcome? = none,
   handfuls: List<Handful>,
 }
   claim @come <= @length and @handfuls.size == @length
@@ -30,6 +39,16 @@ pub type Performance {
 
   // Nobody is asked for the takings before every passerby has come.
   claim if @phase is not (:between | :passing) { @come == @length }
+
+  // The takings are known only once the player has looked, and are the exact sum of what fell.
+  claim (@outcome is not none) == (@phase == :looking)
+  claim if @outcome is some(known) {
+    known.street == @street
+      and known.length == @length
+      and known.takings == kinds.worth_in_piles(kinds_of(drops_in(@handfuls)))
+  }
+
+fn drops_in(handfuls: [Handful]) -> List<Drop> { handfuls.flat_map(handful => handful.drops) }
 
 pub fn Performance.new(
   street: Street,
@@ -88,4 +107,19 @@ pub fn Performance.note_silence(edit self) {
   claim identical(self, Performance { ..old self, was_silent: true })
 
   @was_silent = true
+}
+
+// An answer counts only when it's asked for, and is then final.
+pub fn Performance.look_down(edit self, answer: Answer) {
+  claim if old @phase == :answering {
+    @outcome?.answer == answer
+      and identical(self, Performance { ..old self, phase: :looking, outcome: @outcome })
+  } else {
+    identical(self, old self)
+  }
+
+  if @phase != :answering { return }
+  takings = kinds.total(kinds_of(drops_in(@handfuls)))
+  @outcome = Outcome { street: @street, length: @length, takings, answer }
+  @phase = :looking
 }

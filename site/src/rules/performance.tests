@@ -37,3 +37,17 @@ test "a set has all of its street's kinds, and each handful rings out before the
   expect tones.silent_ms(Kind.all.map(kind => Drop { kind, at_ms, force: 100 }))
     < passerby_time.ms()
 }
+
+test "an answer is taken only after the last passerby, and only once" {
+  var playing = lane_set()
+  for _ in fell {
+    _ = playing.bring_next()
+    playing.look_down(1)
+    expect playing.outcome is none
+    playing.see_off()
+  }
+
+  playing.look_down(65)
+  playing.look_down(72)
+  expect playing.outcome == Outcome { street: :lane, length: 3, takings: 72, answer: 65 }
+}

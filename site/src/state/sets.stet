@@ -1,4 +1,5 @@
 // The set that's being played, and the clock that brings on its passersby.
+import ../rules/answers { Answer }
 import ../rules/clips { Clip }
 import ../rules/performance { Length, Performance, passerby_time }
 import ../rules/streets { Street }
@@ -53,4 +54,8 @@ task pause_when_hidden {
     await Window.wait_for(["visibilitychange"])
     if not Window.is_visible() { set_paused(true) }
   }
+}
+
+pub fn look_down(answer: Answer) {
+  if edit @current is some(playing) { playing.look_down(answer) }
 }

@@ -8,6 +8,10 @@ pub fn worth(kind: Kind) -> Text {
 
 pub fn pips(amount: Int) -> Text { amount.with_noun("pip", "pips") }
 
+pub fn over_or_short(excess: Int) -> Text {
+  "{pips(excess.abs())} {if excess > 0 { "over" } else { "short" }}"
+}
+
 // A picture to go beside a kind's name.
 pub view Coin(kind: Kind) {
   <svg class="coin" viewBox="-37 -36 74 74" aria-hidden="true"><Face kind={kind}/></svg>

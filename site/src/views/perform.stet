@@ -1,18 +1,21 @@
-// Where the player listens to a set.
+// Where the player listens to a set, and names the takings.
 import icons { Icon }
+import ../rules/answers { Refusal, largest_answer }
 import ../rules/performance { Performance }
 import ../state/sets
 import ./choose
+import ./focus
+import ./reckoning { Reckoning }
 
 pub view Perform(playing: Performance) {
   <div class="row">
     <span class="where muted">"{playing.street.label}, a set of {playing.length}"</span>
     <button class="ghost small end" on.click={choose.go_to(playing.street)}>"Pack up"</button>
   </div>
-  if playing.phase == :answering {
-    <h2>"What did you take?"</h2>
-  } else {
-    <Passing playing={playing}/>
+  match playing.phase {
+    :between | :passing => <Passing playing={playing}/>
+    :answering => <Question/>
+    :looking => <Reckoning played={playing}/>
   }
 }
 
@@ -39,4 +42,43 @@ view Passing(playing: Performance) {
       }
     </span>
   </div>
+}
+
+table reason(refusal: Refusal) -> Text {
+  :empty      => "Type the takings first, even if it's a guess."
+  :not_digits => "That isn't a whole number in digits. Use only 0 to 9."
+  :too_large  => "That's too many. The most you can answer is {largest_answer}."
+}
+
+view Question() {
+  var typed = ""
+  var refusal: Refusal? = none
+
+  fn look_down() {
+    answer = answers.read_answer(@typed) catch refused {
+      @refusal = refused
+      return Window.focus("answer")
+    }
+
+    sets.look_down(answer)
+    focus.to_heading()
+  }
+
+  <h2 id="heading" tabindex="-1">"What did you take?"</h2>
+  <form on.submit={look_down()}>
+    <label>
+      "The takings, in pips"
+      <input
+        id="answer"
+        inputmode="numeric"
+        autocomplete="off"
+        autofocus
+        aria-invalid={@refusal is not none}
+        aria-describedby="refusal"
+        value={edit @typed}
+      />
+    </label>
+    <button class="primary"><Icon name={icons.eye}/>"Look down"</button>
+  </form>
+  if @refusal is some(refusal) { <p id="refusal" role="alert">{reason(refusal)}</p> }
 }

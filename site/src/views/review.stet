@@ -19,7 +19,7 @@ fn verdict(attempt: Attempt) -> Text {
   excess = kinds.total(attempt.listed) - kinds.total(attempt.fell)
   if attempt.is_right() { return "Spot on!" }
   if excess == 0 { return "Right total, but not what fell" }
-  "{coin.pips(excess.abs())} {if excess > 0 { "over" } else { "short" }}"
+  coin.over_or_short(excess)
 }
 
 fn one(kind: Kind) -> Text { "{if kind == :anchor { "an" } else { "a" }} {kind.label}" }
