@@ -5,8 +5,17 @@ import ./kinds { Kind }
 import ./mixups { Pair }
 import ./tones
 
-// What a clip is of. A handful is `unseen` until the player looks down, and `real` after that.
-pub type Cue = welcome | alone(Kind) | pair(Pair) | unseen | real | yours
+// What a clip is of. A handful is `unseen` until the player looks down, and `real` after that, or
+// in a set the `passerby` with that number.
+pub type Cue =
+  | welcome
+  | alone(Kind)
+  | pair(Pair)
+  | unseen
+  | real
+  | yours
+  | whole_set
+  | passerby(Int)
 
 // Every unseen handful is shown for this long, since the length of its sound would give away a Sol.
 // Anything that's dealt has come to rest by then.

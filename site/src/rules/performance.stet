@@ -5,6 +5,7 @@ import ./clips { Clip }
 import ./dealing { Handful }
 import ./drops { Drop, kinds_of }
 import ./kinds
+import ./spread
 import ./streets { Street }
 
 pub const passerby_time = 6s
@@ -122,4 +123,40 @@ pub fn Performance.look_down(edit self, answer: Answer) {
   takings = kinds.total(kinds_of(drops_in(@handfuls)))
   @outcome = Outcome { street: @street, length: @length, takings, answer }
   @phase = :looking
+}
+
+// Everything that fell, to lie in the case.
+pub fn Performance.whole_clip(self) -> Clip {
+  claim if @outcome is some(known) {
+    kinds_of(result.visible()) == kinds_of(drops_in(@handfuls))
+      and kinds.worth_in_piles(kinds_of(result.visible())) == known.takings
+  } else {
+    result.audible() == []
+  }
+
+  Clip(:whole_set, if @phase == :looking { spread.in_rows(drops_in(@handfuls)) } else { [] })
+}
+
+// What one passerby tossed. `so_far` is the takings up to and including theirs.
+pub data Gift { number: Int, drops: List<Drop>, pips: Int, so_far: Int }
+
+pub fn Performance.gifts(self) -> List<Gift> {
+  claim result.size == if @phase == :looking { @length } else { 0 }
+  claim every i in 0..result.size {
+    result[i].number == i + 1
+      and result[i].drops == @handfuls[i].drops
+      and result[i].pips == kinds.worth_in_piles(kinds_of(@handfuls[i].drops))
+      and result[i].so_far == kinds.worth_in_piles(kinds_of(drops_in(@handfuls[..i + 1])))
+  }
+
+  // The rows never end on a figure that disagrees with the verdict.
+  claim if @outcome is some(known) { result[result.size - 1].so_far == known.takings }
+
+  if @phase != :looking { return [] }
+  List.filled_by(@handfuls.size, i => Gift {
+    number: i + 1,
+    drops: @handfuls[i].drops,
+    pips: kinds.total(kinds_of(@handfuls[i].drops)),
+    so_far: kinds.total(kinds_of(drops_in(@handfuls[..i + 1]))),
+  })
 }

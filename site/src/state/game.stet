@@ -33,14 +33,20 @@ tested claim if @screen == :count and @current?.phase is some(:listening) {
   playback.visible.is_empty()
 }
 
+// So it is until they've answered for a set.
+tested claim if sets.current is some(playing) and playing.phase != :looking {
+  playback.visible.is_empty() and @screen == :count and @current is none
+}
+
 // A round waits while the player is on another screen, so they can go and check a coin. A set
-// doesn't.
+// waits only once they've looked down.
 pub fn show(next: Screen) {
   if next == @screen { return }
   @screen = next
   playback.clear()
   if @reviewed is some(playing) { playback.lay_out(playing.real_clip()) }
-  sets.end()
+  if sets.current?.phase is not some(:looking) { sets.end() }
+  if next == :count { sets.lay_out() }
 }
 
 pub fn choose(next: Street) {

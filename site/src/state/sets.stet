@@ -1,7 +1,7 @@
 // The set that's being played, and the clock that brings on its passersby.
 import ../rules/answers { Answer }
 import ../rules/clips { Clip }
-import ../rules/performance { Length, Performance, passerby_time }
+import ../rules/performance { Gift, Length, Performance, passerby_time }
 import ../rules/streets { Street }
 import ./crowd { Crowd }
 import ./playback
@@ -58,4 +58,14 @@ task pause_when_hidden {
 
 pub fn look_down(answer: Answer) {
   if edit @current is some(playing) { playing.look_down(answer) }
+  lay_out()
+}
+
+pub fn lay_out() {
+  if @current is some(played) { playback.lay_out(played.whole_clip()) }
+}
+
+pub fn hear_again(gift: Gift) {
+  played = @current else return
+  playback.play([Clip(:passerby(gift.number), gift.drops)], left_in_case: played.whole_clip())
 }

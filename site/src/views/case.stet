@@ -1,5 +1,6 @@
 // The open guitar case, as the busker sees it when they look down.
 import ../rules/drops { Drop }
+import ../rules/spread
 import ./coin { Face }
 import ./motion
 
@@ -22,7 +23,9 @@ pub view Case(drops: [Drop], ms: Int) {
   for x in [170, 430] {
     <rect class="latch" x={x} y={if x < 300 { 364 } else { 352 }} width="28" height="12" rx="3"/>
   }
-  for i, drop in drops key i { <Dropped drop={drop} ms={ms}/> }
+  for i, drop in drops key i {
+    <Dropped drop={drop} ms={ms} scale={spread.scale(drops.size)}/>
+  }
 }
 
 view Pavement() {
@@ -62,14 +65,14 @@ view Lid() {
   </g>
 }
 
-view Dropped(drop: Drop, ms: Int) {
+view Dropped(drop: Drop, ms: Int, scale: F64) {
   if motion.pose(drop, ms) is some(pose) {
     <ellipse
       class="shade"
       cx={pose.x}
-      cy={pose.y + 5.0}
-      rx="25"
-      ry="20"
+      cy={pose.y + 5.0 * scale}
+      rx={25.0 * scale}
+      ry={20.0 * scale}
       opacity={1.0 / (1.0 + pose.height / 40.0)}
     />
     if 0 <= ms - drop.at_ms < ripple_ms {
@@ -78,7 +81,7 @@ view Dropped(drop: Drop, ms: Int) {
     <g
       class="dropped"
       data-kind={drop.kind.name}
-      transform="translate({pose.x} {pose.y - pose.height}) rotate({pose.lean}) scale(1 {pose.squash})"
+      transform="translate({pose.x} {pose.y - pose.height}) rotate({pose.lean}) scale({scale} {scale * pose.squash})"
     >
       <Face kind={drop.kind}/>
     </g>

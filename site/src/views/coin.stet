@@ -6,7 +6,10 @@ pub fn worth(kind: Kind) -> Text {
   if kind.is_coin() { pips(kind.pips) } else { "worthless" }
 }
 
-pub fn pips(amount: Int) -> Text { amount.with_noun("pip", "pips") }
+// Thousands have no comma, since an answer can't be typed with one.
+pub fn pips(amount: Int) -> Text {
+  if amount == 1 { "1 pip" } else { "{amount} pips" }
+}
 
 pub fn over_or_short(excess: Int) -> Text {
   "{pips(excess.abs())} {if excess > 0 { "over" } else { "short" }}"
@@ -15,6 +18,12 @@ pub fn over_or_short(excess: Int) -> Text {
 // A picture to go beside a kind's name.
 pub view Coin(kind: Kind) {
   <svg class="coin" viewBox="-37 -36 74 74" aria-hidden="true"><Face kind={kind}/></svg>
+}
+
+pub view Heap(things: [Kind]) {
+  <span class="heap" role="img" aria-label={things.map(kind => kind.label).join(", ")}>
+    for i, kind in things key i { <Coin kind={kind}/> }
+  </span>
 }
 
 // A kind as it's seen from above, round the origin of a larger drawing.

@@ -46,7 +46,11 @@ pub view Stage() {
 
 view Takings() {
   <p class="takings">
-    if playback.clip?.cue is some(:yours) { "Your version " } else { "In the case " }
+    match playback.clip?.cue {
+      some(:yours) => "Your version "
+      some(:passerby(number)) => "Passerby {number} gave "
+      else => "In the case "
+    }
     <b>{coin.pips(drops.takings_by(playback.visible, playback.ms))}</b>
   </p>
 }

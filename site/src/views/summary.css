@@ -1,4 +1,3 @@
-.heap { --coin-size: min(1.6rem, 4.3cqw); display: flex; }
 .round :global(td) { height: auto; padding-block: 0.3rem; }
 .right { color: var(--right); }
 .wrong { color: var(--wrong); }

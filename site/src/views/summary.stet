@@ -8,7 +8,7 @@ import ../rules/round { Attempt, Round }
 import ../rules/streets { Street }
 import ../state/player
 import ./choose
-import ./coin { Coin }
+import ./coin { Heap }
 import ./pairs { PairTable }
 
 // From this score up, the next street is suggested.
@@ -85,10 +85,4 @@ view RoundTable(attempts: [Attempt]) {
       }
     }
   </data_table.Table>
-}
-
-view Heap(things: [Kind]) {
-  <span class="heap" role="img" aria-label={things.map(kind => kind.label).join(", ")}>
-    for i, kind in things key i { <Coin kind={kind}/> }
-  </span>
 }
