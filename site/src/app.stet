@@ -1,7 +1,7 @@
 import widgets/dialog
 import widgets/tabs
 import ./rules/clips { Clip }
-import ./rules/performance { Performance }
+import ./rules/performance { Finished, Performance }
 import ./rules/progress { Progress }
 import ./rules/round { Marked, Round }
 import ./sound/speaker { Speaker, WebSpeaker }
@@ -20,20 +20,25 @@ import ./views/stage { Stage }
 with Speaker = WebSpeaker {}, Crowd = RandomCrowd {}
 
 // Until the player looks down, a handful's drops go only to the speaker. No view can get them by
-// asking for the sound, or by looking down on a copy of the round.
+// asking for the sound, or by looking down on a copy of the round or the set.
 claim never uses Clip.audible except [playback.send_to_speaker]
 claim never uses Round.look_down except [game.mark_current]
 claim never uses Performance.bring_next except [sets.bring_next]
-claim never uses Performance.look_down except [sets.look_down]
+claim never uses Performance.look_down except [sets.answer_current]
 
 // Each handful that's marked has to be handed in once, and that's the only way for one to be saved.
 claim never uses Marked.hand_in except [player.record]
 claim never uses Progress.record except [player.record]
 
+// So it is with a set.
+claim never uses Finished.hand_in except [player.record_set]
+claim never uses Progress.record_set except [player.record_set]
+
 claim never uses Storage.set except [
   player.hear_alone,
   player.record,
   player.record_score,
+  player.record_set,
   player.forget_mixups,
 ]
 

@@ -1,5 +1,6 @@
 // A performance is one set as it's played. Its passersby come in turn, and then the player names
 // the takings and looks down.
+import json { Json }
 import ./answers { Answer }
 import ./clips { Clip }
 import ./dealing { Handful }
@@ -18,7 +19,19 @@ pub const lengths: List<Length> = [3, 6, 10]
 // A set that the player has looked down at.
 pub data Outcome { street: Street, length: Length, takings: Int, answer: Answer }
 
+pub Outcome is Json
+
 pub fn Outcome.is_spot_on(self) -> Bool { @answer == @takings }
+
+// A set that has yet to be saved. Only looking down makes one, and it can't be copied or dropped.
+pub unique type Finished { pub readonly outcome: Outcome } must finish
+
+pub fn Finished.hand_in(take self) -> Outcome {
+  claim result == old @outcome
+
+  Finished { outcome } = take self
+  outcome
+}
 
 // A set stays `between` two passersby only while it's paused.
 pub type Phase = between | passing | answering | looking
@@ -110,8 +123,10 @@ pub fn Performance.note_silence(edit self) {
   @was_silent = true
 }
 
-// An answer counts only when it's asked for, and is then final.
-pub fn Performance.look_down(edit self, answer: Answer) {
+// An answer counts only when it's asked for, and is then final. Returns the set if it's to be kept.
+pub fn Performance.look_down(edit self, answer: Answer) -> Finished? {
+  claim (result is not none) == (old @phase == :answering and not @was_silent)
+  claim if result is some(finished) { @outcome == finished.outcome }
   claim if old @phase == :answering {
     @outcome?.answer == answer
       and identical(self, Performance { ..old self, phase: :looking, outcome: @outcome })
@@ -119,10 +134,12 @@ pub fn Performance.look_down(edit self, answer: Answer) {
     identical(self, old self)
   }
 
-  if @phase != :answering { return }
+  if @phase != :answering { return none }
   takings = kinds.total(kinds_of(drops_in(@handfuls)))
-  @outcome = Outcome { street: @street, length: @length, takings, answer }
+  outcome = Outcome { street: @street, length: @length, takings, answer }
+  @outcome = outcome
   @phase = :looking
+  if @was_silent { none } else { Finished { outcome } }
 }
 
 // Everything that fell, to lie in the case.

@@ -38,16 +38,21 @@ test "a set has all of its street's kinds, and each handful rings out before the
     < passerby_time.ms()
 }
 
+fn kept(edit playing: Performance, answer: Answer) -> Outcome? {
+  finished = playing.look_down(answer) else return none
+  finished.hand_in()
+}
+
 test "an answer is taken only after the last passerby, and only once" {
   var playing = lane_set()
   for _ in fell {
     _ = playing.bring_next()
-    playing.look_down(1)
+    expect kept(edit playing, 1) is none
     expect playing.outcome is none
     playing.see_off()
   }
 
-  playing.look_down(65)
-  playing.look_down(72)
+  expect kept(edit playing, 65)?.answer == 65
+  expect kept(edit playing, 72) is none
   expect playing.outcome == Outcome { street: :lane, length: 3, takings: 72, answer: 65 }
 }

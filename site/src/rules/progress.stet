@@ -3,17 +3,22 @@ import json { Json }
 import ./kinds { Kind }
 import ./marking { Mark, is_short }
 import ./mixups { Pair }
+import ./performance { Length, Outcome }
 import ./round { Attempt }
 import ./streets { Street }
 
 // Only this many handfuls count, so that a pair drops out of practice once it has been learned.
 pub const handfuls_remembered = 30
 
+const sets_listed = 10
+
 // Other files can change it only through the methods here, whose claims say what each leaves alone.
 pub type Progress {
   pub readonly heard: List<Kind> = [],
   pub readonly recent: List<Attempt> = [],
   pub readonly best_scores: Map<Street, Int> = Map(),
+  pub readonly sets: List<Outcome> = [],
+  pub readonly best_sets: Map<Street, Length> = Map(),
 }
 
 pub Progress is Json
@@ -61,6 +66,30 @@ pub fn Progress.record_score(edit self, street: Street, score: Int) {
   claim every earned, best in before { @best_scores.get(earned) is some(now) and now >= best }
 
   @best_scores[street] = max(score, @best_scores.get(street) else 0)
+}
+
+pub fn Progress.record_set(edit self, outcome: Outcome) {
+  spec all = [outcome] + old @sets
+  claim @sets == all[..min(all.size, 10)]
+
+  spec before = old @best_sets
+  claim every street: Street {
+    if street == outcome.street and outcome.answer == outcome.takings {
+      @best_sets.get(street) == max(outcome.length, before.get(street) else 0)
+    } else {
+      @best_sets.get(street) == before.get(street)
+    }
+  }
+
+  // A set never changes what the player practices, or costs them a best.
+  claim identical(self, Progress { ..old self, sets: @sets, best_sets: @best_sets })
+  claim every earned, best in before { @best_sets.get(earned) is some(now) and now >= best }
+
+  @sets.insert(0, outcome)
+  @sets.truncate(sets_listed)
+  if not outcome.is_spot_on() { return }
+  if @best_sets.get(outcome.street) is some(best) and best > outcome.length { return }
+  @best_sets[outcome.street] = outcome.length
 }
 
 pub fn Progress.forget_mixups(edit self) {

@@ -4,6 +4,7 @@ import ../rules/clips { Clip }
 import ../rules/drops { Drop, Force }
 import ../rules/kinds { Kind }
 import ../rules/mixups { Pair }
+import ../rules/performance { Finished }
 import ../rules/progress { Progress }
 import ../rules/round { Marked }
 import ../rules/streets { Street }
@@ -32,6 +33,11 @@ pub fn record(take marked: Marked) {
 
 pub fn record_score(street: Street, score: Int) {
   @saved.change(it => it.record_score(street, score))
+}
+
+pub fn record_set(take finished: Finished) {
+  outcome = finished.hand_in()
+  @saved.change(it => it.record_set(outcome))
 }
 
 pub fn forget_mixups() { @saved.change(it => it.forget_mixups()) }

@@ -1,10 +1,11 @@
 // The set that's being played, and the clock that brings on its passersby.
 import ../rules/answers { Answer }
 import ../rules/clips { Clip }
-import ../rules/performance { Gift, Length, Performance, passerby_time }
+import ../rules/performance { Finished, Gift, Length, Performance, passerby_time }
 import ../rules/streets { Street }
 import ./crowd { Crowd }
 import ./playback
+import ./player
 
 pub var length: Length = 3
 pub var current: Performance? = none
@@ -57,8 +58,24 @@ task pause_when_hidden {
 }
 
 pub fn look_down(answer: Answer) {
-  if edit @current is some(playing) { playing.look_down(answer) }
+  to_keep = answer_current(answer)
   lay_out()
+
+  // As in a round, saving comes last, since a panic would undo the answer but not the save.
+  finished = take to_keep else return
+  player.record_set(finished)
+}
+
+// The set itself has the answer and not a copy of it, so it isn't handed out to be saved twice.
+fn answer_current(answer: Answer) -> Finished? {
+  claim if result is some(finished) {
+    old @current is some(before)
+      and before.phase == :answering
+      and @current is some(after)
+      and after.outcome == finished.outcome
+  }
+
+  if edit @current is some(playing) { playing.look_down(answer) } else { none }
 }
 
 pub fn lay_out() {

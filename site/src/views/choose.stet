@@ -8,6 +8,7 @@ import ../state/player
 import ../state/sets
 import ./coin { Coin }
 import ./focus
+import ./history { LatestSets }
 import ./learn { Card }
 
 table pace(street: Street) -> Str {
@@ -51,6 +52,7 @@ pub view ChooseStreet() {
   </div>
   <Introductions key={game.street} unheard={game.unheard}/>
   <SetOffer/>
+  if not player.progress.sets.is_empty() { <LatestSets outcomes={player.progress.sets}/> }
 }
 
 view SetOffer() {
@@ -87,6 +89,9 @@ view StreetCard(street: Street) {
       "{street.fewest} to {street.most} things, {pace(street)}"
       if player.progress.best_scores.get(street) is some(best) {
         <span class="best">"Best: {best} of {handfuls_in_round}"</span>
+      }
+      if player.progress.best_sets.get(street) is some(length) {
+        <span class="best-set">"Best set: {length}"</span>
       }
     </small>
   </button>

@@ -12,6 +12,11 @@ pub view Perform(playing: Performance) {
     <span class="where muted">"{playing.street.label}, a set of {playing.length}"</span>
     <button class="ghost small end" on.click={choose.go_to(playing.street)}>"Pack up"</button>
   </div>
+  if playing.was_silent {
+    <p class="alert warning unkept" role="status">
+      "A handful couldn't be sounded, so this set won't be kept."
+    </p>
+  }
   match playing.phase {
     :between | :passing => <Passing playing={playing}/>
     :answering => <Question/>

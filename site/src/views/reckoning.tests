@@ -85,4 +85,8 @@ test "sixty Sols come to 3000 pips, lie apart inside the case, and fit a phone"
     expect 172.0 * unit <= box.y - ground.y <= 332.0 * unit - box.height
     expect not coins[..i].any(other => other.overlaps(box))
   }
+
+  tab.click("Change street")
+  expect tab.count(css(".sets")) == 1
+  expect not tab.overflows_horizontally(css("html, .sets, td, .street"))
 }

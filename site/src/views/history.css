@@ -1,0 +1,7 @@
+.sets :global(td) { height: auto; padding-block: 0.3rem; }
+.right { color: var(--right); }
+.wrong { color: var(--wrong); }
+
+@container (max-width: 32rem) {
+  .sets :global(:is(th, td)) { padding-inline: 0.35rem; }
+}
