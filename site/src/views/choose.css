@@ -15,3 +15,4 @@ b { font: 600 1.15rem var(--font-heading); }
 small { display: flex; flex-wrap: wrap; justify-content: space-between; column-gap: 0.5rem; color: var(--muted-foreground); }
 .purse { --coin-size: min(1.6rem, (50cqw - 2.3rem) / 8); display: flex; }
 .best, .best-set { color: var(--cream); }
+h3 { margin-top: 0.6rem; }
