@@ -10,6 +10,9 @@ export async function launch(site) {
   const server = await serve(site)
   const profile = await mkdtemp(join(tmpdir(), "busker-"))
   const flags = ["--headless", "--remote-debugging-pipe", "--disable-background-networking"]
+
+  // A script's click doesn't count as the gesture that lets a page make sound.
+  flags.push("--autoplay-policy=no-user-gesture-required", "--mute-audio")
   if (process.env.STET_NO_BROWSER_SANDBOX == "1") flags.push("--no-sandbox")
   const program = process.env.CHROME_PATH ?? process.env.CHROME ?? "chromium"
   const chromium = spawn(program, [...flags, `--user-data-dir=${profile}`], {

@@ -9,6 +9,9 @@ pub port Speaker {
   play(drops: List<Drop>) -> Bool
   stop()
 
+  // Whether the browser has halted its sound, less than this far into what was last played.
+  was_halted_within(ms: Int) -> Bool
+
   // It answers whether the guitar is now playing.
   set_guitar(is_on: Bool) -> Bool
 }
@@ -18,10 +21,11 @@ pub data WebSpeaker {}
 pub WebSpeaker is Speaker {
   fn play(self, drops: List<Drop>) -> Bool { play_coins(drops) }
   fn stop(self) { stop_coins() }
+  fn was_halted_within(self, ms: Int) -> Bool { coins_halted_within(ms) }
   fn set_guitar(self, is_on: Bool) -> Bool { switch_guitar(is_on) }
 }
 
-data Voice { source: AudioBufferSourceNode, volume: GainNode }
+data Voice { source: AudioBufferSourceNode, volume: GainNode, start_seconds: F64 }
 
 var audio: AudioContext? = none
 var coins: Voice? = none
@@ -35,6 +39,13 @@ fn play_coins(drops: [Drop]) -> Bool {
 }
 
 fn stop_coins() { hush(@coins.take()) }
+
+// A context that has yet to start isn't running either, but its clock is still at zero.
+fn coins_halted_within(ms: Int) -> Bool {
+  voice = @coins else return false
+  context = voice.source.context
+  context.state != :running and 0.0 < context.current_time < voice.start_seconds + F64(ms) / 1000.0
+}
 
 fn switch_guitar(is_on: Bool) -> Bool {
   hush(@strings.take())
@@ -57,7 +68,7 @@ fn start(left: [F32], right: [F32], is_looped: Bool) -> Voice? {
   source.connect(volume) catch _ { return none }
   volume.connect(context.destination) catch _ { return none }
   source.start() catch _ { return none }
-  Voice { source, volume }
+  Voice { source, volume, start_seconds: context.current_time }
 }
 
 fn buffer_of(left: [F32], right: [F32]) -> AudioBuffer? {

@@ -3,6 +3,7 @@ import ../rules/answers { Answer }
 import ../rules/clips { Clip }
 import ../rules/performance { Finished, Gift, Length, Performance, passerby_time }
 import ../rules/streets { Street }
+import ../sound/speaker { Speaker }
 import ./crowd { Crowd }
 import ./playback
 import ./player
@@ -38,6 +39,9 @@ action bring_passersby() {
     playback.play([clip])
     if playback.has_no_sound { note_silence() }
     await sleep(due - Clock.monotonic())
+
+    // A phone halts the sound for a call, and no call to the audio fails.
+    if Speaker.was_halted_within(clips.unseen_ms) { note_silence() }
     if edit @current is some(playing) { playing.see_off() }
   }
 }
