@@ -72,6 +72,7 @@ pub fn Performance.new(
   require handfuls.size == length
   claim result.street == street and result.handfuls == handfuls
   claim result.come == 0 and result.phase == :between and not result.is_paused
+  claim not result.was_silent
 
   Performance { street, length, handfuls }
 }

@@ -1,6 +1,8 @@
+import json
 import test_tabs { BrowserTab, css, open_tab, wait }
-import ../helpers { FakeCrowd, FakeSpeaker, heard, start_set }
+import ../helpers { FakeCrowd, FakeSpeaker, finish_set, heard, start_set }
 import ../rules/drops
+import ../rules/progress { Progress }
 import ../sound/speaker { Speaker }
 
 with test_tabs, Speaker = FakeSpeaker {}
@@ -120,4 +122,63 @@ test "a set looks the same whatever falls" {
 
   fell = Speaker.play.calls.map(call => drops.kinds_of(call.args.drops))
   expect fell[..3] != fell[3..] and fell.all(things => 4 <= things.size <= 6)
+}
+
+type Step = short_wait | long_wait | pause_or_carry_on | hide_and_show | visit_learn | answer
+type Steps = List<Step> where it.size <= 8
+
+// The ticket's rules, a second at a time. `left` is what the present passerby has left.
+data Model { come: Int = 1, left: Int = 6, is_paused: Bool = false, has_looked: Bool = false }
+
+fn Model.is_over(self) -> Bool { @come == 3 and @left == 0 }
+
+fn Model.pass(edit self, seconds: Int) {
+  for second in 0..=seconds {
+    if second > 0 and @left > 0 { @left -= 1 }
+    if @left == 0 and @come < 3 and not @is_paused { (@come, @left) = (@come + 1, 6) }
+  }
+}
+
+test "whatever the player does, each handful sounds in its turn, and a set is saved once" (
+  steps: Steps,
+) with Crowd = FakeCrowd {} {
+  set_time_limit(120s)
+  tab = start_set("Quiet Lane", 3)
+  var model = Model {}, earlier_plays = 0, saved = 0
+  for step in steps + [Step.long_wait, :answer] {
+    match step {
+      :short_wait | :long_wait => {
+        seconds = if step == :short_wait { 5 } else { 13 }
+        wait(1s * seconds)
+        model.pass(seconds)
+      }
+      :pause_or_carry_on => if not model.is_over() {
+        tab.click(if model.is_paused { "Carry on" } else { "Pause" })
+        model.is_paused = not model.is_paused
+        model.pass(0)
+      }
+      :hide_and_show => {
+        tab.hide()
+        tab.show()
+        model.is_paused = true
+      }
+      :visit_learn => {
+        for target in ["Learn", "Count"] { tab.click(target) }
+        tab.click(if model.has_looked { "Play another set" } else { "Play a set" })
+        earlier_plays += model.come
+        model = Model {}
+      }
+      :answer => if model.is_over() and not model.has_looked {
+        finish_set(tab, 0, "72")
+        model.has_looked = true
+        saved += 1
+      }
+    }
+
+    expect plays() == earlier_plays + model.come and heard() == FakeCrowd {}.tosses[model.come - 1]
+    expect tab.is_visible("Look down") == (model.is_over() and not model.has_looked)
+    expect (tab.count(css(".dropped")) > 0) == model.has_looked
+    stored = tab.stored(:local, "progress") else panic("the test saved some progress")
+    expect json.decode<Progress>(stored).sets.size == saved
+  }
 }
