@@ -6,6 +6,7 @@ The page synthesizes all of its sound, and has no recordings. Headphones help.
 1. **Learn.** Drop each coin, the button and the washer alone, gently or hard, and see its voiceprint.
 2. **Count.** Pick one of four streets, each harder than the last. Five passersby toss handfuls
    while your eyes are up. List what fell, look down, and hear your version after the real one.
+   Or play a set, and name the takings of a whole song.
 3. **Mix-ups.** Two tables show what you took for what, and your next round drills those pairs.
 
 Each thing's first letter is its key, and `?` lists the other keys. For more of a challenge, switch
@@ -47,6 +48,9 @@ Any street that's open for a round also offers a set, where you total a whole so
   half-made list and the round's score so far.
 - **A save that can't be read starts the player afresh,** without a word. The old text stays in the
   browser's storage, under "progress.unread".
+- **The page can't notice every silence.** A set goes unkept if an audio call fails, or if the browser
+  halts the sound during a handful and still has it halted when that passerby's time is up. It's
+  kept after a shorter halt, on a muted device, or if the browser never lets the sound start.
 
 ## The rules, and how they're checked
 
@@ -128,10 +132,29 @@ can't mark that handful again, and that recording it keeps the last 30. That the
 writes it once is only tested, by reading the storage back after generated steps, and after the
 browser's audio has failed.
 
+**A set's handfuls are played once, whole, in order and unseen.** It's proved that a set is dealt its
+street's number and kinds of things. Until the answer, it gives out each handful once and in order,
+none while it's paused, and no drops to draw. It takes an answer only after the last passerby, and
+only once. These are only tested: the six seconds, that each handful reaches the speaker and rings
+out before the next, that nothing else sounds, that leaving ends the set, and that the screen is the
+same whatever fell.
+
+**A set's takings are the exact sum of the coins dropped.** That's proved, as is that the things given
+to the case are just those that fell, and that each row has its own drops, pips and takings so far.
+It's proved that an answer is accepted just when, once trimmed, it's digits that come to 9999 or
+less. The verdict, the reasons for a refusal, the figures on the screen and where things lie in the
+case are only tested.
+
+**A set is saved once at most, and never changes what the player practices.** It's proved that a set
+is handed out to be saved just once, and not if a silence was noted. Recording it keeps the last ten
+and each street's longest that was spot on, and touches nothing else. The compiler checks that it
+goes to the one function that saves sets. Writing it once, noticing a silence and opening a save from
+before sets are only tested. test/sets.mjs plays sets in real time, and halts Chromium's audio.
+
 **Saving one thing doesn't lose another.** The progress can be edited only by hearing a kind,
-recording a handful or a score, and forgetting the mix-ups. It's proved that each leaves the rest
-alone, and that the last is done only after the player says yes. That the page never saves a blank
-record in place of the whole is only tested.
+recording a handful, a score or a set, and forgetting the mix-ups. It's proved that each leaves the
+rest alone, and that the last is done only after the player says yes. That the page never saves a
+blank record in place of the whole is only tested.
 
 The proofs about the page's state and handlers rest on Stet's experimental model of a page. Those
 about a result cover only the calls that return.
@@ -156,15 +179,21 @@ and how hard the streets are haven't been judged by ear.
 - If the browser can't make sound, the page says so and can still be played.
 - What has been heard, those handfuls and the best scores are saved in the browser. A reload ends a
   round that's under way, but the handfuls that were already marked still count.
+- The table of pairs shows the worst five, with a button for the rest.
+- A pause during a set's last passerby doesn't hold the question. Showing a hidden tab again doesn't
+  end a pause.
+- Once the player has looked down, a set waits while they visit another screen. Its things are laid
+  in rows, and drawn smaller if there are over a dozen, so that none is hidden. While a row plays, the
+  case shows that handful alone. A set has no voiceprints and no letter keys, so Tab and Enter work it.
 
 ## The code
 
 | In site/src/ | |
 |-|-|
-| rules/ | The coins, their tones and rattles, marking, dealing, rounds and clips, with most of the claims |
+| rules/ | The coins, their tones and rattles, marking, dealing, rounds, sets (performance.stet) and clips, with most of the claims |
 | app.stet | The page's frame, and the claims about what any view or handler may do |
 | sound/ | The synthesizer, the guitar, and the port to the browser's audio, which page tests fake |
-| state/ | What's playing, the round, and the saved progress |
+| state/ | What's playing, the round or set, the saved progress, and the port that deals a set |
 | views/ | The screens and the drawings, each beside its styles and tests |
 
 It uses Stet's look, data_table, tabs, dialog, shortcuts and icons. Toasts and tooltips were left out,
