@@ -21,7 +21,8 @@ It's written in Stet, whose pages are experimental. It has been tried only in Ch
 
 ## Sets
 
-Any street that's open for a round also offers a set, where you total a whole song by ear.
+Any street that's open for a round also offers a set, where you total a whole song by ear. From its
+first passerby through its look down, a silent legend gives each kind's picture, name and worth.
 
 - **Listening.** 3, 6 or 10 passersby come six seconds apart, each with an ordinary handful and never
   a drill. Each handful is played once, whole and in order. Nothing on the screen gives it away, and
@@ -34,6 +35,18 @@ Any street that's open for a round also offers a set, where you total a whole so
 - **Keeping.** The last ten sets are listed under the streets, and each street shows its longest set
   that was spot on. A set is saved once at most, and not at all if a handful couldn't be sounded. It
   never changes what you practice, and "Forget my mix-ups" leaves it alone.
+
+## Slow replays
+
+The "Slow replays" switch is offered wherever a handful can be replayed. It starts off, and stays as
+set until a reload. Switching it plays nothing, and leaves what's playing alone.
+
+- **What's slowed.** "Hear it again", "What fell", "Your version", their keys, and the rows of a
+  finished set. A first toss keeps its pace, as do "Compare" and what plays by itself on looking down.
+- **How.** Every landing comes three times as long after the real handful's first landing, even if
+  the player missed that one. Each thing keeps its force and place, and rings and rattles as usual.
+- **The picture.** The case, its total and the playhead follow the slower landings. The button stays
+  lit, and any passerby stays in sight, until the last thing has rung out.
 
 ## Limits
 
@@ -169,8 +182,8 @@ and how hard the streets are haven't been judged by ear.
 - With several mistakes in one list, the page can't know which name was meant for which coin. It lines
   the list up with what fell, and pairs those that are nearest. So a miss and an unrelated extra in one
   list count as a mix-up, though either one alone doesn't.
-- A review says each mistake once, with its count. Once the player's version has played, the case
-  goes back to what fell.
+- A review says each mistake once, with its count. Once the player's version, "Compare" or "Hear it
+  alone" has played there, the case goes back to what fell.
 - Three of a round's five handfuls are drills, and only for pairs that turn up in that street.
 - Coins of one kind ring in step. So a second Moon joins the shimmer of the first, wherever that has
   got to, though its landing still stands out from its bounces.
