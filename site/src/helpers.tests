@@ -1,8 +1,10 @@
 import json
+import random
 import test_tabs { BrowserTab, open_blank_tab, wait }
 import ./rules/dealing { Handful }
 import ./rules/drops { Drop }
 import ./rules/kinds { Kind }
+import ./rules/marking { Mark }
 import ./rules/performance { Length }
 import ./rules/progress { Progress }
 import ./rules/round { Attempt }
@@ -20,13 +22,18 @@ pub FakeSpeaker is Speaker {
   fn set_guitar(self, is_on: Bool) -> Bool { is_on and @works }
 }
 
-// Passersby who toss these things in turn, over and over. The usual three come to 72 pips.
+// A set's passersby toss these things in turn, over and over. The usual three come to 72 pips.
 pub data FakeCrowd {
   tosses: List<List<Kind>> = [[:pip, :tern], [:sol, :button, :tern], [:tern, :tern, :pip]],
 }
 
 pub FakeCrowd is Crowd {
-  fn handfuls(self, _street: Street, length: Length) -> List<Handful> {
+  fn deal_round(self, street: Street, marks: List<Mark>) -> List<Handful> {
+    var rng = random.new(7)
+    dealing.deal_round(street, marks, edit rng)
+  }
+
+  fn deal_set(self, _street: Street, length: Length) -> List<Handful> {
     List.filled_by(length, place => {
       things = @tosses[place % @tosses.size]
       Handful {
@@ -37,6 +44,25 @@ pub FakeCrowd is Crowd {
         }),
       }
     })
+  }
+}
+
+pub const pip_tern_sol: List<Drop> = [
+  Drop { kind: :pip, at_ms: 700, force: 55, across: 66, depth: -20 },
+  Drop { kind: :tern, at_ms: 900, force: 100, across: -67, depth: -90 },
+  Drop { kind: :sol, at_ms: 1100, force: 70, across: 0, depth: -45 },
+]
+
+// Passersby who all toss just this handful.
+pub data SameCrowd { drops: List<Drop> = pip_tern_sol }
+
+pub SameCrowd is Crowd {
+  fn deal_round(self, _street: Street, _marks: List<Mark>) -> List<Handful> {
+    List.filled(dealing.handfuls_in_round, Handful { drops: @drops })
+  }
+
+  fn deal_set(self, _street: Street, length: Length) -> List<Handful> {
+    List.filled(length, Handful { drops: @drops })
   }
 }
 

@@ -1,10 +1,9 @@
 // Which screen the player is on, and the round that they're playing.
-import random
 import ../rules/clips { Clip }
-import ../rules/dealing
 import ../rules/kinds { Kind }
 import ../rules/round { Marked, Round }
 import ../rules/streets { Street }
+import ./crowd { Crowd }
 import ./playback
 import ./player
 import ./sets
@@ -59,8 +58,7 @@ pub fn choose(next: Street) {
 pub fn start() {
   // A street closes again if the saved progress is cleared, even in the middle of a round.
   if not @unheard.is_empty() { return choose(@street) }
-  var rng = random.new(Random.bytes(8).load_le64(0))
-  @current = Round(@street, dealing.deal_round(@street, player.marks, edit rng))
+  @current = Round(@street, Crowd.deal_round(@street, player.marks))
   hear_handful()
 }
 

@@ -15,7 +15,7 @@ pub fn choose_length(next: Length) { @length = next }
 
 pub fn start(street: Street) {
   end()
-  @current = Performance(street, @length, Crowd.handfuls(street, @length))
+  @current = Performance(street, @length, Crowd.deal_set(street, @length))
   bring_passersby()
 }
 

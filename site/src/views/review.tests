@@ -1,8 +1,11 @@
 import test_tabs { BrowserTab, becomes_true, css, role, wait }
-import ../helpers { FakeSpeaker, answer, heard, last_played, start_round, worth_of }
+import ../helpers {
+  FakeSpeaker, SameCrowd, answer, heard, last_played, pip_tern_sol, start_round, worth_of,
+}
 import ../rules/drops { Drop }
 import ../sound/speaker { Speaker }
 import ../sound/synth
+import ../state/crowd { Crowd }
 
 with test_tabs, Speaker = FakeSpeaker {}
 
@@ -136,4 +139,12 @@ test "once the player's version has played, the case silently shows what fell" {
     expect takings(tab) == ["In the case 51 pips"] and tab.count(css(".dropped")) == 2
     expect heard().size == 8 and tab.count(css(".playing, .amount")) == 0
   }
+}
+
+test "a missed first thing leaves a gap at the start of the player's version"
+    with Crowd = SameCrowd {} {
+  tab = start_round("Station Steps")
+  answer(tab, [:tern, :sol])
+  tab.click("Your version")
+  expect last_played() == pip_tern_sol[1..] and tab.texts(css("h2")) == ["1 pip short"]
 }
