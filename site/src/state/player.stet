@@ -15,15 +15,15 @@ live saved = storage.slot("progress", Progress())
 pub live progress = @saved.value
 pub live marks = @progress.marks()
 
-pub fn hear_alone(kind: Kind, force: Force = 80) {
-  playback.play([Clip(:alone(kind), [Drop { kind, at_ms: 260, force }])])
+pub fn hear_alone(kind: Kind, force: Force = 80, take left_in_case: Clip? = none) {
+  playback.play([Clip(:alone(kind), [Drop { kind, at_ms: 260, force }])], left_in_case: left_in_case)
   @saved.change(it => it.hear(kind))
 }
 
-pub fn hear_pair(pair: Pair) {
+pub fn hear_pair(pair: Pair, take left_in_case: Clip? = none) {
   first = Drop { kind: pair.first, at_ms: 260, across: -35 }
   second = Drop { kind: pair.second, at_ms: 1600, across: 35 }
-  playback.play([Clip(:pair(pair), [first, second])])
+  playback.play([Clip(:pair(pair), [first, second])], left_in_case: left_in_case)
 }
 
 pub fn record(take marked: Marked) {

@@ -1,5 +1,6 @@
 // What the player sees once they've looked down.
 import icons { Icon }
+import ../rules/clips { Clip }
 import ../rules/kinds { Kind }
 import ../rules/marking { Mark }
 import ../rules/mixups
@@ -52,7 +53,11 @@ pub view Review(playing: Round) {
     marks = attempt.marks()
     <ul class="list mistakes">
       for i, mark in mixups.mistakes(marks) key i {
-        <Mistake mark={mark} times={mixups.times_marked(marks, mark.fell, mark.listed)}/>
+        <Mistake
+          mark={mark}
+          times={mixups.times_marked(marks, mark.fell, mark.listed)}
+          real={playing.real_clip()}
+        />
       }
     </ul>
   }
@@ -107,7 +112,7 @@ view Slot(kind: Kind?) {
   </span>
 }
 
-view Mistake(mark: Mark, times: Int) {
+view Mistake(mark: Mark, times: Int, real: Clip) {
   <li>
     <span>{mistake_in(mark, times)}</span>
     if mixups.pair_in(mark) is some(pair) {
@@ -115,7 +120,7 @@ view Mistake(mark: Mark, times: Int) {
         class="small end"
         aria-label="Compare {pair.label()}"
         class.playing={playback.is_playing(:pair(pair))}
-        on.click={player.hear_pair(pair)}
+        on.click={player.hear_pair(pair, left_in_case: real)}
       >
         <Icon name={icons.ear}/>"Compare"
       </button>
@@ -124,7 +129,7 @@ view Mistake(mark: Mark, times: Int) {
         class="small end"
         aria-label="Hear the {kind.label} alone"
         class.playing={playback.is_playing(:alone(kind))}
-        on.click={player.hear_alone(kind)}
+        on.click={player.hear_alone(kind, left_in_case: real)}
       >
         <Icon name={icons.ear}/>"Hear it alone"
       </button>

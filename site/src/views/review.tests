@@ -148,3 +148,20 @@ test "a missed first thing leaves a gap at the start of the player's version"
   tab.click("Your version")
   expect last_played() == pip_tern_sol[1..] and tab.texts(css("h2")) == ["1 pip short"]
 }
+
+test "once Compare or Hear it alone has played, the case silently shows what fell"
+    with Crowd = SameCrowd {} {
+  tab = start_round("Station Steps")
+  tab.set_frame_rate(4)
+  is_mixup = each(true, false)
+  if is_mixup { answer(tab, [:pip, :moon, :sol]) } else { answer(tab, [:tern, :sol]) }
+  tab.click(if is_mixup { "Compare Tern and Moon" } else { "Hear the Pip alone" })
+  plays = Speaker.play.calls.size
+  own_total = if is_mixup { "In the case 15 pips" } else { "In the case 1 pip" }
+  expect becomes_true(3s, () => takings(tab) == [own_total])
+
+  wait(5s)
+  expect takings(tab) == ["In the case 56 pips"] and tab.count(css(".dropped")) == 3
+  for name in ["pip", "tern", "sol"] { expect tab.count(css(".dropped[data-kind={name}]")) == 1 }
+  expect Speaker.play.calls.size == plays and tab.count(css(".playing, .amount")) == 0
+}
