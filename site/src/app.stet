@@ -13,6 +13,7 @@ import ./state/sets
 import ./views/count { Count }
 import ./views/keys { KeysButton }
 import ./views/learn { Learn }
+import ./views/legend { Legend }
 import ./views/prints { Prints }
 import ./views/record { Record }
 import ./views/stage { Stage }
@@ -90,6 +91,7 @@ view Page() {
         }
       </tabs.Panel>
       <Prints/>
+      if sets.current is some(playing) { <Legend street={playing.street}/> }
     </main>
     <dialog.ConfirmDialog/>
   </div>
