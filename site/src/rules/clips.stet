@@ -3,6 +3,7 @@
 import ./drops { Drop }
 import ./kinds { Kind }
 import ./mixups { Pair }
+import ./pace { Pace }
 import ./tones
 
 // What a clip is of. A handful is `unseen` until the player looks down, and `real` after that, or
@@ -21,9 +22,14 @@ pub type Cue =
 // Anything that's dealt has come to rest by then.
 pub const unseen_ms = 4000
 
-pub type Clip { pub readonly cue: Cue, drops: List<Drop> }
+pub type Clip { pub readonly cue: Cue, pub readonly pace: Pace = :usual, drops: List<Drop> }
 
 pub fn Clip.new(cue: Cue, take drops: List<Drop>) -> Clip { Clip { cue, drops } }
+
+// The `real` handful, or a version of it, at this pace.
+pub fn paced(cue: Cue, pace: Pace, drops: [Drop], real: [Drop]) -> Clip {
+  Clip { cue, pace, drops: pace.space(drops, real) }
+}
 
 pub fn Clip.visible(self) -> List<Drop> {
   claim if @cue == :unseen { result == [] } else { result == @drops }
@@ -41,5 +47,5 @@ pub fn Clip.length_ms(self) -> Int {
 
 // This has everything that a view can learn about a clip, so any new method belongs here too.
 pub spec fn look_alike(one: Clip, other: Clip) -> Bool {
-  one.cue == other.cue and one.visible() == other.visible() and one.length_ms() == other.length_ms()
+  one.cue == other.cue and one.pace == other.pace and one.visible() == other.visible() and one.length_ms() == other.length_ms()
 }

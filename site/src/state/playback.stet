@@ -2,6 +2,7 @@
 import ../rules/clips { Clip, Cue }
 import ../rules/drops { Drop }
 import ../rules/kinds { Kind }
+import ../rules/pace { Pace }
 import ../sound/speaker { Speaker }
 
 // The page opens with one of each coin lying in the case.
@@ -18,6 +19,9 @@ pub var ms = welcome.length_ms()
 pub var has_no_sound = false
 pub var is_guitar_on = false
 
+// This is for the next replay. A clip that's playing has a pace of its own.
+pub var replay_pace = Pace.usual
+
 pub live visible: List<Drop> = @clip?.visible() else []
 
 // The cue is unwrapped first because, in a page built by Stet 56, `some(:real) == some(:yours)`
@@ -29,6 +33,8 @@ pub fn set_guitar(is_on: Bool) {
   is_heard = Speaker.set_guitar(is_on)
   if is_on { @has_no_sound = not is_heard }
 }
+
+pub fn set_slow_replays(is_on: Bool) { @replay_pace = if is_on { :slow } else { :usual } }
 
 pub fn clear() {
   play.stop()

@@ -88,5 +88,6 @@ pub fn lay_out() {
 
 pub fn hear_again(gift: Gift) {
   played = @current else return
-  playback.play([Clip(:passerby(gift.number), gift.drops)], left_in_case: played.whole_clip())
+  replay = clips.paced(:passerby(gift.number), playback.replay_pace, gift.drops, gift.drops)
+  playback.play([replay], left_in_case: played.whole_clip())
 }

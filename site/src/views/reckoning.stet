@@ -8,6 +8,7 @@ import ../state/playback
 import ../state/sets
 import ./choose
 import ./coin { Heap }
+import ./slow { SlowSwitch }
 
 fn verdict(outcome: Outcome) -> Text {
   if outcome.is_spot_on() {
@@ -24,6 +25,7 @@ pub view Reckoning(played: Performance) {
     <h2 id="heading" tabindex="-1" class.right={outcome.is_spot_on()}>{verdict(outcome)}</h2>
     <p class="totals">"You took {coin.pips(outcome.takings)}, and counted {outcome.answer}."</p>
   </hgroup>
+  <SlowSwitch/>
   <GiftTable gifts={played.gifts()}/>
   <div class="row">
     <button class="primary" on.click={choose.start_set()}>"Play another set"</button>
