@@ -22,6 +22,9 @@ pub type Cue =
 // Anything that's dealt has come to rest by then.
 pub const unseen_ms = 4000
 
+// So it is for a slow one. The longest rings out in nine seconds, with its passerby still in sight.
+const slow_unseen_ms = 10_500
+
 pub type Clip { pub readonly cue: Cue, pub readonly pace: Pace = :usual, drops: List<Drop> }
 
 pub fn Clip.new(cue: Cue, take drops: List<Drop>) -> Clip { Clip { cue, drops } }
@@ -42,7 +45,8 @@ pub fn Clip.audible(self) -> List<Drop> { @drops }
 
 // How long the page shows it as playing. The sound isn't cut off if it rings for longer.
 pub fn Clip.length_ms(self) -> Int {
-  if @cue is :unseen { unseen_ms } else { tones.silent_ms(@drops) }
+  if @cue is not :unseen { return tones.silent_ms(@drops) }
+  if @pace == :slow { slow_unseen_ms } else { unseen_ms }
 }
 
 // This has everything that a view can learn about a clip, so any new method belongs here too.

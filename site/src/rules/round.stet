@@ -5,6 +5,7 @@ import ./dealing { Handful }
 import ./drops { kinds_of }
 import ./kinds { Kind }
 import ./marking { Mark }
+import ./pace { Pace }
 import ./streets { Street }
 import ./version
 
@@ -68,34 +69,39 @@ pub fn Round.new(street: Street, take handfuls: List<Handful>) -> Round {
 pub fn Round.size(self) -> Size { @handfuls.size }
 
 // The handful that's being counted. This is the only way to get at one before it has been marked.
-pub fn Round.real_clip(self) -> Clip {
+pub fn Round.real_clip(self, pace: Pace = :usual) -> Clip {
   spec fell = @handfuls[@place].drops
-  claim result.audible() == fell
-  claim if @phase == :listening { result.visible() == [] } else { result.visible() == fell }
+  claim result.audible() == if pace == :usual { fell } else { pace.space(fell, fell) }
+  claim if @phase == :listening {
+    result.visible() == []
+  } else {
+    result.visible() == result.audible()
+  }
 
-  Clip(if @phase == :listening { :unseen } else { :real }, @handfuls[@place].drops)
+  real = @handfuls[@place].drops
+  clips.paced(if @phase == :listening { :unseen } else { :real }, pace, real, real)
 }
 
 // Until the player looks down, all that a view can ask of a clip has the same answer for any
 // handful.
-pub proof fn unseen_handfuls_look_alike(one: Round, other: Round) {
+pub proof fn unseen_handfuls_look_alike(one: Round, other: Round, pace: Pace) {
   require one.phase == :listening and other.phase == :listening
-  claim clips.look_alike(one.real_clip(), other.real_clip())
-  claim clips.look_alike(one.version_clip(), other.version_clip())
+  claim clips.look_alike(one.real_clip(pace: pace), other.real_clip(pace: pace))
+  claim clips.look_alike(one.version_clip(pace: pace), other.version_clip(pace: pace))
 }
 
 // The player's version borrows the real handful's times and places, so it waits for their look too.
-pub fn Round.version_clip(self) -> Clip {
+pub fn Round.version_clip(self, pace: Pace = :usual) -> Clip {
+  spec fell = @handfuls[@place].drops
   claim if @phase == :listening {
     result.audible() == []
   } else {
-    result.audible() == version.reenact(@handfuls[@place].drops, @listed)
+    result.audible() == pace.space(version.reenact(fell, @listed), fell)
   }
 
-  Clip(
-    :yours,
-    if @phase == :listening { [] } else { version.reenact(@handfuls[@place].drops, @listed) },
-  )
+  if @phase == :listening { return Clip(:yours, []) }
+  real = @handfuls[@place].drops
+  clips.paced(:yours, pace, version.reenact(real, @listed), real)
 }
 
 pub fn Round.is_last(self) -> Bool { @place == @handfuls.size - 1 }

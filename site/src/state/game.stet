@@ -59,7 +59,7 @@ pub fn start() {
   // A street closes again if the saved progress is cleared, even in the middle of a round.
   if not @unheard.is_empty() { return choose(@street) }
   @current = Round(@street, Crowd.deal_round(@street, player.marks))
-  hear_handful()
+  toss_handful()
 }
 
 pub fn start_set() {
@@ -109,15 +109,21 @@ fn mark_current() -> Marked? {
 
 pub fn move_on() {
   if edit @current is some(playing) { playing.move_on() }
-  hear_handful()
+  toss_handful()
 }
 
-pub fn hear_handful() {
+// A first toss isn't a replay, so it's never slow.
+fn toss_handful() {
   playing = @current else return
   if playing.phase == :finished { playback.clear() } else { playback.play([playing.real_clip()]) }
 }
 
+pub fn hear_handful() {
+  playing = @current else return
+  playback.play([playing.real_clip(pace: playback.replay_pace)])
+}
+
 pub fn hear_version() {
   playing = @reviewed else return
-  playback.play([playing.version_clip()], left_in_case: playing.real_clip())
+  playback.play([playing.version_clip(pace: playback.replay_pace)], left_in_case: playing.real_clip())
 }

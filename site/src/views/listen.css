@@ -1,3 +1,5 @@
+.advice p { flex: 1; }
+
 .keys { display: grid; grid-template-columns: repeat(4, minmax(0, 1fr)); gap: 0.6rem; }
 .keys:has(> :nth-child(6):last-child) { grid-template-columns: repeat(3, minmax(0, 1fr)); }
 .key {

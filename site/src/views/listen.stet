@@ -6,6 +6,7 @@ import ../state/game
 import ../state/playback
 import ./coin { Coin }
 import ./focus
+import ./slow { SlowSwitch }
 
 pub fn look_down() {
   game.look_down()
@@ -21,9 +22,12 @@ pub view Listen(playing: Round) {
       <Icon name={icons.rotate_ccw}/>"Hear it again"
     </button>
   </div>
-  <p class="muted">
-    "Pick each thing as you heard it land, junk too. A bounce isn't another coin."
-  </p>
+  <div class="row advice">
+    <p class="muted">
+      "Pick each thing as you heard it land, junk too. A bounce isn't another coin."
+    </p>
+    <SlowSwitch/>
+  </div>
   <div class="keys">
     for kind in playing.street.kinds() {
       <button

@@ -24,7 +24,7 @@ pub view Bystander(number: Int, x: Int, y: Int) {
 pub view Passerby(number: Int, ms: Int, crossing_ms: Int) {
   live step = (F64(ms) / stride_ms * tau).sin()
   live x = 660.0 - 740.0 * F64(ms) / F64(crossing_ms)
-  live reach = min(F64(ms) / 400.0, F64(2200 - ms) / 400.0).clamp(0.0, 1.0)
+  live reach = min(F64(ms) / 400.0, F64(crossing_ms * 55 / 100 - ms) / 400.0).clamp(0.0, 1.0)
 
   <g class="passerby coat-{number % 5}" transform="translate({@x} {384.0 + 4.0 * @step.abs()})">
     <Figure number={number} swing={22.0 * @step} reach={@reach}/>

@@ -10,6 +10,7 @@ import ../state/playback
 import ../state/player
 import ./coin { Coin }
 import ./focus
+import ./slow { SlowSwitch }
 
 pub fn move_on() {
   game.move_on()
@@ -48,6 +49,7 @@ pub view Review(playing: Round) {
       if playing.is_last() { "Finish the round" } else { "Next handful" }
     </button>
   </div>
+  <SlowSwitch/>
   <Comparison attempt={attempt}/>
   if not attempt.is_right() {
     marks = attempt.marks()

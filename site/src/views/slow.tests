@@ -1,6 +1,10 @@
 import test_tabs { BrowserTab, css, wait }
-import ../helpers { FakeSpeaker, SameCrowd, finish_set, last_played, start_set }
+import ../helpers {
+  FakeSpeaker, SameCrowd, answer, finish_set, heard, last_played, pip_tern_sol, start_round,
+  start_set,
+}
 import ../rules/drops { Drop }
+import ../rules/kinds { Kind }
 import ../sound/speaker { Speaker }
 import ../state/crowd { Crowd }
 
@@ -80,4 +84,98 @@ test "the switch is reached by Tab, and worked by Space or Enter" {
   // The table takes the focus before its first row does.
   for next in ["tab", "tab", "enter"] { tab.press(next) }
   expect landings() == [700, 1300, 1900]
+}
+
+// The review of a Pip, a Tern and a Sol at 700, 900 and 1100 ms, with the switch on.
+fn slow_review(listed: [Kind]) -> BrowserTab {
+  tab = start_round("Station Steps")
+  tab.set_frame_rate(20)
+  answer(tab, listed)
+  flip(tab)
+  tab
+}
+
+test "what fell lands three times as far apart, and the case and the button keep up" {
+  tab = slow_review([:pip, :tern, :sol])
+  tab.click("What fell")
+  expect last_played()
+    == List.filled_by(3, i => Drop { ..pip_tern_sol[i], at_ms: [700, 1300, 1900][i] })
+  for (time, total) in [(1s, "1 pip"), (600ms, "6 pips"), (600ms, "56 pips"), (2400ms, "56 pips")] {
+    wait(time)
+    expect takings(tab) == "In the case {total}" and lit(tab) == ["What fell"]
+  }
+
+  wait(1400ms)
+  expect lit(tab) == []
+  tab.press_in(switch, "r")
+  expect landings() == [700, 1300, 1900] and lit(tab) == ["What fell"]
+  flip(tab)
+  tab.press("r")
+  expect last_played() == pip_tern_sol
+}
+
+test "a slow version that lacks the first thing is still timed from it" {
+  tab = slow_review([:tern, :sol])
+  tab.click("Your version")
+  expect landings() == [1300, 1900] and heard() == [:tern, :sol]
+  wait(6s)
+  expect takings(tab) == "In the case 56 pips" and tab.count(css(".dropped")) == 3
+}
+
+test "what was imagined is slowed too, and the verdict and the save stay as they were" {
+  tab = slow_review([:pip, :tern, :sol, :sol])
+  saved = tab.stored(:local, "progress")
+  tab.press("y")
+  expect landings() == [700, 1300, 1900, 3040]
+  for total in [56, 106] {
+    wait(2900ms)
+    expect takings(tab) == "Your version {total} pips" and lit(tab) == ["Your version"]
+  }
+
+  wait(1s)
+  expect tab.texts(css("h2")) == ["50 pips over"] and tab.stored(:local, "progress") == saved
+}
+
+test "a first toss and a look down keep their pace, and the switch stays on until a reload" {
+  tab = slow_review([:pip])
+  tab.click("Next handful")
+  expect last_played() == pip_tern_sol and tab.is_checked(switch)
+  answer(tab, [:pip, :tern, :sol])
+  expect last_played() == pip_tern_sol and tab.is_visible("Spot on!")
+
+  tab.click("Next handful")
+  answer(tab, [:tern, :sol])
+  wait(5s)
+  expect landings() == [900, 1100] and lit(tab) == ["Your version"]
+
+  for target in ["Pack up", "Learn", "Count", "Start busking"] { tab.click(target) }
+  expect last_played() == pip_tern_sol and tab.is_checked(switch)
+  tab.reload()
+  for target in ["Count", "Start busking", "Hear it again"] { tab.click(target) }
+  expect last_played() == pip_tern_sol and not tab.is_checked(switch)
+}
+
+test "Compare and Hear it alone sound the same with the switch on or off" {
+  tab = slow_review([:pip, :moon, :sol, :sol])
+  button = each("Compare Tern and Moon", "Hear the Sol alone")
+  tab.click(button)
+  when_on = last_played()
+  flip(tab)
+  tab.click(button)
+  expect last_played() == when_on
+}
+
+test "a list is marked and saved the same way after a slow replay as after an ordinary one" {
+  var outcomes = List<(Text?, List<Text>)>()
+  for is_slow in [false, true] {
+    tab = start_round("Station Steps")
+    if is_slow { flip(tab) }
+    tab.click("Hear it again")
+    expect landings()[2] == if is_slow { 1900 } else { 1100 }
+    answer(tab, [:pip, :moon])
+    outcomes.push((tab.stored(:local, "progress"), tab.texts(css("h2, .marks, .mistakes"))))
+    tab.close()
+  }
+
+  expect outcomes[0] == outcomes[1]
 }

@@ -1,6 +1,5 @@
 // The picture of what the busker sees. The street is drawn above the case, and the view slides from
 // one to the other.
-import ../rules/clips
 import ../rules/drops
 import ../state/game
 import ../state/playback
@@ -30,11 +29,13 @@ pub view Stage() {
         <Case drops={playback.visible} ms={playback.ms}/>
         <g transform="translate(0 -400)">
           <StreetScene street={game.street}/>
-          if playback.is_playing(:unseen) and @place is some(place) {
+          if playback.is_playing(:unseen)
+              and playback.clip is some(clip)
+              and @place is some(place) {
             <Passerby
               number={place + Int(game.street)}
               ms={playback.ms}
-              crossing_ms={clips.unseen_ms}
+              crossing_ms={clip.length_ms()}
             />
           }
         </g>

@@ -47,7 +47,7 @@ test "the busker watches a passerby go by, and sees the case only on looking dow
 fn watch_replay(tab: BrowserTab) -> List<(Text?, Int)> {
   tab.click("Hear it again")
   var seen = List<(Text?, Int)>()
-  for _ in 0..12 {
+  for _ in 0..24 {
     wait(500ms)
     is_there = tab.count(css(".passerby")) == 1
     place = if is_there { tab.attribute(css(".passerby"), "transform") } else { none }
@@ -57,11 +57,13 @@ fn watch_replay(tab: BrowserTab) -> List<(Text?, Int)> {
   seen
 }
 
-test "watching the street doesn't tell whether a Sol fell" {
+test "watching the street doesn't tell whether a Sol fell, at either pace" {
   tab = start_round("Quiet Lane")
   tab.set_frame_rate(4)
+  if each(false, true) { tab.click("Slow replays") }
   (had_sol, first_seen) = (heard().has(:sol), watch_replay(tab))
   expect first_seen[0].0 != first_seen[1].0 and first_seen[0].1 == 1
+  expect first_seen[23] == (none, 0)
 
   while heard().has(:sol) == had_sol {
     tab.click("Pack up")
