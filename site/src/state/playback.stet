@@ -23,6 +23,7 @@ pub var is_guitar_on = false
 pub var replay_pace = Pace.usual
 
 pub live visible: List<Drop> = @clip?.visible() else []
+pub live playing_pace = if play.running and @clip is some(shown) { shown.pace } else { Pace.usual }
 
 // The cue is unwrapped first because, in a page built by Stet 56, `some(:real) == some(:yours)`
 // can come out true.

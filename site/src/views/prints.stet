@@ -38,10 +38,11 @@ pub view Prints() {
   }
 }
 
-// The two share a scale, so that each mistake is straight under what really fell.
+// The two share a scale, so that each mistake is straight under what really fell. During a slow
+// replay both are spaced out, so that the playhead meets each landing and bounce as it sounds.
 view BothPrints(playing: Round) {
-  live real = playing.real_clip()
-  live yours = playing.version_clip()
+  live real = playing.real_clip(pace: playback.playing_pace)
+  live yours = playing.version_clip(pace: playback.playing_pace)
   live span_ms = max(@real.length_ms(), @yours.length_ms())
 
   <div class="prints">

@@ -179,3 +179,31 @@ test "a list is marked and saved the same way after a slow replay as after an or
 
   expect outcomes[0] == outcomes[1]
 }
+
+fn number_in(text: Str?) -> F64 { text?.to_float() else panic("it isn't a number") }
+
+// How far across a lane this kind lands. The path of its ticks begins "M x".
+fn printed_at(tab: BrowserTab, lane: Int, kind: Kind) -> F64 {
+  path = tab.attribute(css(".lane:nth-child({lane}) [data-kind={kind.name}] .ticks"), "d") else ""
+  number_in(path.split(' ').list().get(1))
+}
+
+test "the playhead meets each slow landing in its print, even if the switch goes off meanwhile" {
+  tab = slow_review([:tern, :sol])
+  usual_place = printed_at(tab, 1, :sol)
+  (lane, button) = each((1, "What fell"), (2, "Your version"))
+  tab.click(button)
+  wait(700ms)
+  for kind in [Kind.tern, :sol] {
+    wait(600ms)
+    playhead = number_in(tab.attribute(css(".lane:nth-child({lane}) .playhead"), "x1"))
+
+    // It may be a frame behind, which is six of the print's 640 units.
+    expect 0.0 <= printed_at(tab, lane, kind) - playhead <= 6.0
+    expect printed_at(tab, 1, kind) == printed_at(tab, 2, kind)
+    flip(tab)
+  }
+
+  wait(4s)
+  expect printed_at(tab, 1, :sol) == usual_place and tab.count(css(".playhead")) == 0
+}
