@@ -15,6 +15,9 @@ claim 2 * drills_in_round > handfuls_in_round
 // The time that a passerby takes to reach the case.
 const first_landing_ms = 700
 
+// A slow replay's passerby takes a fixed time to cross, which allows for a landing as late as this.
+pub const latest_landing_ms = 2380
+
 // `drill` is the pair that the handful was built on.
 pub data Handful { drops: List<Drop>, drill: Pair? = none }
 
@@ -50,9 +53,11 @@ pub proof fn swapped_names_never_pass(
   claim not marking.is_all_right(kinds_of(handful.drops), listed)
 }
 
-// No landing hides under the one before it, since they're over a tenth of a second apart.
+// No landing hides under the one before it, since they're over a tenth of a second apart. None is
+// early or late.
 pub spec fn lands_in_turn(drops: [Drop]) -> Bool {
-  every i in 1..drops.size { drops[i].at_ms > drops[i - 1].at_ms + 100 }
+  (every i in 1..drops.size { drops[i].at_ms > drops[i - 1].at_ms + 100 })
+    and every drop in drops { first_landing_ms <= drop.at_ms <= latest_landing_ms }
 }
 
 pub fn deal_round(street: Street, marks: [Mark], edit rng: Rng) -> List<Handful> {
@@ -181,6 +186,7 @@ fn pick(among: [Kind], edit rng: Rng) -> Kind {
 
 // Each thing lands in a strip of the case that's its own, so that none hides another.
 fn toss(things: [Kind], street: Street, edit rng: Rng) -> List<Drop> {
+  proved require things.size <= street.most
   claim kinds_of(result) == things
   claim lands_in_turn(result)
 

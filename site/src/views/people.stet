@@ -1,7 +1,8 @@
 // The people in the street. Each is drawn facing left, with their feet at the origin.
 import math { tau }
 
-const stride_ms = 900.0
+// How much of a crossing one stride takes.
+const stride_share = 0.225
 
 table hat(number: Int) -> Text {
   0    => "M -27 -203 h 54 v -5 h -11 v -26 h -32 v 26 h -11 Z"
@@ -22,7 +23,7 @@ pub view Bystander(number: Int, x: Int, y: Int) {
 
 // Someone who crosses the picture in `crossing_ms`, and puts out a hand as they come to the case.
 pub view Passerby(number: Int, ms: Int, crossing_ms: Int) {
-  live step = (F64(ms) / stride_ms * tau).sin()
+  live step = (F64(ms) / (stride_share * F64(crossing_ms)) * tau).sin()
   live x = 660.0 - 740.0 * F64(ms) / F64(crossing_ms)
   live reach = min(F64(ms) / 400.0, F64(crossing_ms * 55 / 100 - ms) / 400.0).clamp(0.0, 1.0)
 

@@ -3,8 +3,10 @@ import ../helpers {
   FakeSpeaker, SameCrowd, answer, finish_set, heard, last_played, pip_tern_sol, start_round,
   start_set,
 }
+import ../rules/dealing { latest_landing_ms }
 import ../rules/drops { Drop }
 import ../rules/kinds { Kind }
+import ../rules/tones
 import ../sound/speaker { Speaker }
 import ../state/crowd { Crowd }
 
@@ -206,4 +208,34 @@ test "the playhead meets each slow landing in its print, even if the switch goes
 
   wait(4s)
   expect printed_at(tab, 1, :sol) == usual_place and tab.count(css(".playhead")) == 0
+}
+
+const latest_sol = Drop { kind: :sol, at_ms: latest_landing_ms, force: drops.hardest }
+
+test "nothing that's dealt rings out later than the latest and hardest Sol" {
+  for kind in Kind.all {
+    for force in drops.gentlest..=drops.hardest {
+      expect tones.silent_ms([Drop { ..latest_sol, kind, force }]) <= tones.silent_ms([latest_sol])
+    }
+  }
+}
+
+test "on a phone, the passerby is in sight and the button lit until the longest replay rings out"
+    with Crowd = SameCrowd { drops: [pip_tern_sol[0], latest_sol] } {
+  set_time_limit(120s)
+  tab = start_round("Station Steps")
+  tab.resize(390, 800)
+  tab.set_frame_rate(10)
+  for target in [switch, "Hear it again"] { tab.tap(target) }
+  calls = (Speaker.play.calls.size, Speaker.stop.calls.size)
+  expect landings() == [700, 5740]
+
+  wait(Duration.from_ms(tones.silent_ms(last_played())))
+  (stage, coat) = (tab.bounding_box(css(".stage")), tab.bounding_box(css(".passerby .coat")))
+  expect coat.x + coat.width / 2.0 > stage.x and lit(tab) == ["Hear it again"]
+  expect tab.count(css(".dropped, .trace, .takings")) == 0
+
+  wait(2s)
+  expect tab.count(css(".passerby, .playing")) == 0
+  expect (Speaker.play.calls.size, Speaker.stop.calls.size) == calls
 }
