@@ -51,5 +51,8 @@ pub fn Clip.length_ms(self) -> Int {
 
 // This has everything that a view can learn about a clip, so any new method belongs here too.
 pub spec fn look_alike(one: Clip, other: Clip) -> Bool {
-  one.cue == other.cue and one.pace == other.pace and one.visible() == other.visible() and one.length_ms() == other.length_ms()
+  one.cue == other.cue
+    and one.pace == other.pace
+    and one.visible() == other.visible()
+    and one.length_ms() == other.length_ms()
 }

@@ -125,5 +125,8 @@ pub fn hear_handful() {
 
 pub fn hear_version() {
   playing = @reviewed else return
-  playback.play([playing.version_clip(pace: playback.replay_pace)], left_in_case: playing.real_clip())
+  playback.play(
+    [playing.version_clip(pace: playback.replay_pace)],
+    left_in_case: playing.real_clip(),
+  )
 }

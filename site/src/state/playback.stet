@@ -35,7 +35,9 @@ pub fn set_guitar(is_on: Bool) {
   if is_on { @has_no_sound = not is_heard }
 }
 
-pub fn set_slow_replays(is_on: Bool) { @replay_pace = if is_on { :slow } else { :usual } }
+pub fn set_slow_replays(is_on: Bool) {
+  @replay_pace = if is_on { :slow } else { :usual }
+}
 
 pub fn clear() {
   play.stop()

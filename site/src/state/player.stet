@@ -16,7 +16,10 @@ pub live progress = @saved.value
 pub live marks = @progress.marks()
 
 pub fn hear_alone(kind: Kind, force: Force = 80, take left_in_case: Clip? = none) {
-  playback.play([Clip(:alone(kind), [Drop { kind, at_ms: 260, force }])], left_in_case: left_in_case)
+  playback.play(
+    [Clip(:alone(kind), [Drop { kind, at_ms: 260, force }])],
+    left_in_case: left_in_case,
+  )
   @saved.change(it => it.hear(kind))
 }
 
