@@ -112,6 +112,23 @@ test("a pair's first coin is on the left, and its second on the right", async (t
   assertNear(peak(right(1.6, 2)) / peak(left(1.6, 2)), 1.32, 0.01)
 })
 
+// A version's imagined things come 1.14 seconds apart when it's slow, and a Sol rings for three.
+test("a slow version of eight Sols is played whole, though the switch goes off", async (t) => {
+  const tab = await open(t)
+  const steps = ["Count", "Start busking", ...Array(8).fill("Add Sol"), "Slow replays", "Look down"]
+  for (const label of [...steps, "Your version"]) await tab.click(label)
+  await clickAt(tab, 2, "Slow replays")
+  const sound = await recordUntil(tab, 15)
+  const { rate, samples } = sound.left(0, 15)
+  const end = samples.findLastIndex((sample) => sample != 0) / rate
+  assert(11 < end && end < 14, `it ended at ${end}`)
+  assert(peak({ samples }) < 0.9)
+  for (let fromLast = 0; fromLast < 5; fromLast++) {
+    const at = end - 3.125 - 1.14 * fromLast
+    assert(peak(sound.left(at - 0.01, at + 0.03)) > 1.5 * peak(sound.left(at - 0.05, at - 0.01)))
+  }
+})
+
 for (const label of ["Hear the Pip", "Count"]) {
   test(`"${label}" fades the last coin out, and stops it`, async (t) => {
     const tab = await open(t)

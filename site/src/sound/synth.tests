@@ -129,7 +129,8 @@ fn tone_strengths(drop: Drop, sound: Stereo) -> List<F64> {
   }
 }
 
-type Gap = Int where 0 <= it <= 800
+// The longest gaps are in a slow replay of a Quiet Lane handful.
+type Gap = Int where 0 <= it <= 2200
 
 data Landing { gap_ms: Gap, force: drops.Force, across: drops.Offset }
 

@@ -1,6 +1,7 @@
 import json
 import test_tabs { BrowserTab, css, open_blank_tab, wait }
-import ../helpers { FakeSpeaker, answer, heard, start_round }
+import ../helpers { FakeSpeaker, answer, heard, last_played, start_round }
+import ../rules/drops { Drop }
 import ../rules/progress { Progress }
 import ../rules/round { Attempt }
 import ../sound/speaker { Speaker }
@@ -18,6 +19,7 @@ type Step =
   | look_down
   | next
   | replay
+  | switch_pace
   | visit_learn
   | pause
   | start_over
@@ -34,7 +36,7 @@ test "whatever the player does, a handful shows and is saved once they've looked
   tab.press("t")
 
   var fell = heard(), listed: List<Kind> = [:tern], has_looked = false, number = 1
-  var saved = List<Attempt>()
+  var saved = List<Attempt>(), tossed = last_played(), is_slow = false
   for step in steps {
     var is_new = false
     match step {
@@ -58,18 +60,28 @@ test "whatever the player does, a handful shows and is saved once they've looked
         if has_looked and number == 5 { tab.click("Play another round") }
         if has_looked { (number, is_new) = (number % 5 + 1, true) }
       }
-      :replay => tab.press("r")
+      :replay => {
+        tab.press("r")
+        slowed = tossed.map(drop => Drop { ..drop, at_ms: 3 * drop.at_ms - 1400 })
+        expect last_played() == if is_slow { slowed } else { tossed }
+      }
+      :switch_pace => {
+        tab.click("Slow replays")
+        is_slow = not is_slow
+      }
       :visit_learn => for target in ["Learn", "Hear the Moon", "Count"] { tab.click(target) }
       :pause => wait(1s)
       :start_over | :reload => {
         if step == :reload { tab.reload() } else { tab.click("Pack up") }
         for target in ["Count", "Start busking"] { tab.click(target) }
         (number, is_new) = (1, true)
+        if step == :reload { is_slow = false }
       }
     }
 
     if is_new {
       (fell, listed, has_looked) = (heard(), [Kind.tern], false)
+      tossed = last_played()
       tab.press("t")
     }
 
