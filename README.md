@@ -126,6 +126,13 @@ they listed, that a name which is paired with a real drop changes only that drop
 right list gives exactly the real drops. That imagined things come afterward, and that each button
 plays the right one of the two, is only tested.
 
+**A slow replay has the same things, in the same order.** It's proved that slowing a handful or a
+version triples each landing's delay after the real first one, and changes nothing else, and that the
+usual pace changes nothing at all. It's also proved that whatever is dealt lands from 700 to 2380 ms.
+These are only tested: that the button and the passerby outlast the longest slow replay which that
+allows, which buttons and keys the switch applies to, that a replay is played whole, that the picture
+keeps up, and that marks and saves are the same either way.
+
 **A round is played in turn.** It's proved that adding or taking back changes just that one thing in
 the list, and nothing once the player has looked. Each handful is marked once, against what really
 fell, none can be skipped, and the score is the number of lists that were spot on. Saving a score
@@ -133,8 +140,8 @@ keeps the better one for that street, and touches nothing else. That each key an
 right step, and that a score goes to the street that was played, is only tested.
 
 **A handful stays off the screen until the player looks down.** It's proved that until then a round
-gives out no drops to draw, and the same length of time for any handful, so every passerby takes four
-seconds to cross. The compiler checks that only the function which feeds the speaker can get a clip's
+gives out no drops to draw, and at each pace the same length of time for any handful, which is how long
+a passerby takes. The compiler checks that only the function which feeds the speaker can get a clip's
 drops to play, and that no view can look down on a copy of the round. No claim says what a view
 draws, so it's only tested that the words on the page, the number of things drawn and the passerby's
 pace don't depend on what fell, and that the case is emptied for each new handful.
@@ -155,8 +162,8 @@ same whatever fell.
 **A set's takings are the exact sum of the coins dropped.** That's proved, as is that the things given
 to the case are just those that fell, and that each row has its own drops, pips and takings so far.
 It's proved that an answer is accepted just when, once trimmed, it's digits that come to 9999 or
-less. The verdict, the reasons for a refusal, the figures on the screen and where things lie in the
-case are only tested.
+less. The verdict, the reasons for a refusal, the legend, the figures on the screen and where things
+lie in the case are only tested.
 
 **A set is saved once at most, and never changes what the player practices.** It's proved that a set
 is handed out to be saved just once, and not if a silence was noted. Recording it keeps the last ten
@@ -192,6 +199,10 @@ and how hard the streets are haven't been judged by ear.
 - If the browser can't make sound, the page says so and can still be played.
 - What has been heard, those handfuls and the best scores are saved in the browser. A reload ends a
   round that's under way, but the handfuls that were already marked still count.
+- A slow "Hear it again" is always lit for 10.5 seconds, where an ordinary one has four, and its
+  passerby takes as long. Ending with its own last ring would give away a Sol.
+- A review's two voiceprints are spaced out only while a slow replay plays. "Hear it alone" is never
+  slowed. The switch has no letter key, and takes Space or Enter.
 - The table of pairs shows the worst five, with a button for the rest.
 - A pause during a set's last passerby doesn't hold the question. Showing a hidden tab again doesn't
   end a pause.
@@ -203,10 +214,10 @@ and how hard the streets are haven't been judged by ear.
 
 | In site/src/ | |
 |-|-|
-| rules/ | The coins, their tones and rattles, marking, dealing, rounds, sets (performance.stet) and clips, with most of the claims |
+| rules/ | The coins, their tones and rattles, marking, dealing, rounds, sets (performance.stet), clips and their pace, with most of the claims |
 | app.stet | The page's frame, and the claims about what any view or handler may do |
 | sound/ | The synthesizer, the guitar, and the port to the browser's audio, which page tests fake |
-| state/ | What's playing, the round or set, the saved progress, and the port that deals a set |
+| state/ | What's playing, the round or set, the saved progress, and the port that deals handfuls |
 | views/ | The screens and the drawings, each beside its styles and tests |
 
 It uses Stet's look, data_table, tabs, dialog, shortcuts and icons. Toasts and tooltips were left out,
