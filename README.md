@@ -67,120 +67,123 @@ set until a reload. Switching it plays nothing, and leaves what's playing alone.
 
 ## The rules, and how they're checked
 
+The proofs cover the game's rules, and stop short of the browser. So for every rule below, these are
+only tested: what the screen shows, that each button and key takes the right step, what reaches the
+speaker, and that the right thing is written to the browser's storage, just once. A proof about a
+result covers only the calls that return, and one about the page's state rests on Stet's experimental
+model of a page.
+
+### Totals and sound
+
 **The total is the exact sum of the coins dropped.** It's proved that a total is the number of each
-coin times its value, that junk adds nothing, and that the running total has just the drops that
-have landed. That the screens show the right totals is only tested.
+coin times its value, that junk adds nothing, and that the running total counts just what has landed.
 
 **A bounce never counts as another coin.** A handful has one entry for each thing, and its bounces
 are worked out from that only to be played and drawn. It's proved that every bounce comes after its
-landing, and is struck more weakly than the gentlest landing of any coin. That it leaves the total on
-the screen alone is only tested, and so is how it sounds:
+landing, and is struck more weakly than the gentlest landing of any coin. How it sounds is only tested:
 
-- It's softer than its own landing, even on top of its own kind.
+- It's softer than its own landing, even while another of its kind rings.
 - What it adds to the ring under it is softer than the gentlest landing of its own kind, and under 80%
   of the gentlest landing of any coin alone. That's by the root mean square of its first 30 ms, for
   every bounce at every force, and for the hardest drop after another of its kind.
-- In a drop alone, what it adds also has a lower peak than its kind's gentlest landing. Peaks are
-  compared nowhere else, since they turn on phase and noise. Counting the ring under it, a hard
-  drop's first bounce can still peak above a gentle landing.
+- In a drop alone, what it adds also has a lower peak than its kind's gentlest landing. Together with
+  the ring it can peak higher, as Limits says. Peaks aren't compared where drops overlap.
 
-**Each kind keeps its tones however hard it lands.** It's proved that the score which the synthesizer
-plays has the kind's own pitches and ring times at every force, with every tone sounded in the same
-balance at every strike. It's also proved that any two kinds' lowest tones are at least 18% apart.
-Turning that score into samples is only tested, by measuring their spectrum at several forces.
+**Each kind keeps its tones however hard it lands.** It's proved that, at every force, the synthesizer
+is given the kind's own pitches and ring times, with every tone in the same balance at every strike.
+It's also proved that any two kinds' lowest tones are at least 18% apart. The sound that it makes from
+them is only tested, by measuring its spectrum at several forces.
+
+**A coin keeps its tones while others of its kind ring.** This is only tested, by measuring up to eight
+of a kind, at generated gaps, forces and places. Just after a coin lands, each of its tones is at least
+80% as strong as when it's dropped alone, and no weaker than if it hadn't landed. The Moon's two close
+tones are judged together, and close tones of different kinds may beat. A loud handful is then turned
+down as a whole, so that it doesn't clip.
 
 **The browser plays what was synthesized.** This is only tested. test/speaker.mjs records the built
 page from Chromium's audio engine, and checks each kind's pitches and timing, the left and right
 channels, the level, that only the guitar loops, and that the last sound is faded and stopped. It
-also makes each audio call throw in turn, to see that the round goes on and the player is told of any
+also makes each audio call fail in turn, to see that the round goes on and the player is told of any
 silence. It renders offline, so it doesn't cover a sound card or a browser's rules about autoplay.
 
-**It also keeps them on top of its own kind.** Just after a coin lands, each of its tones is at least
-80% as strong as when that drop is played alone, and no weaker than if it hadn't landed. The Moon's
-two close tones are judged together, over a whole beat, and close tones of different kinds may beat.
-A loud handful is then turned down as a whole, so that none clips. All of this is only tested, by
-measuring the samples of up to eight of a kind, at generated gaps, forces and places.
+Nobody has listened to the page, so how pleasant the coins are and how hard the streets are haven't
+been judged by ear.
 
-**Practice favors the pairs that the player has actually confused.** These are proved:
+### Rounds and practice
+
+**Practice favors the pairs that the player has actually confused.** A *mix-up* is one kind marked as
+taken for another, and a *drill* is a handful that's built on such a pair. These are proved:
 
 - Marking accounts for everything that fell and everything that was listed, and never marks a right
-  list wrong. It records one kind as taken for another only if the list had too few of the first and
-  too many of the second, and it never leaves both a miss and an extra unpaired.
-- The marks of the saved handfuls count each of them once, and show a pair as confused only if one of
-  those lists had too few of one and too many of the other. Pairs are ranked worst first.
-- A round drills no pair that the marks don't show to be confused. If they show any pair of the
-  street's kinds, then three of the round's five handfuls are drills, and one is for a pair that's
-  confused the most.
+  list wrong. It finds a mix-up only if the list had too few of one kind and too many of the other. A
+  list that has both a miss and an extra always gets one.
+- The history counts each thing in the saved handfuls once, and has a mix-up only if one of their
+  lists shows it. Pairs are ranked worst first.
+- A round drills no pair that isn't in the history that it's dealt from. If that has any pair of the
+  street's kinds, then three of the five handfuls are drills, and one is for the worst such pair.
 - A drill has at least three of its pair, with some of each and more of one than of the other. So a
   list that has their names the wrong way round is never spot on.
-- Dealing never panics. Each handful has the street's number and kinds of things, which land over a
-  tenth of a second apart.
+- Dealing a round never crashes. Each handful has the street's number and kinds of things, which land
+  over a tenth of a second apart.
 
-It's only tested that the marks keep a list's order unless leaving it gives fewer mistakes, that the
-other drills are shared out in proportion to the mix-ups, that the saved handfuls' marks are the ones
-that the next round is dealt from, and that the tables show the right numbers. Nothing shows that a
-pair in the marks is one that the player's ear really confused, which is the first limit above.
+**That a mix-up leads to a drill is only tested,** since no proof says that each one reaches the
+history, or that the next round is dealt from that history. It's also only tested that the other
+drills are shared out in proportion to the mix-ups, and that marking keeps a list's order unless
+another pairing has fewer mistakes. Nothing shows that the player's ear really confused a pair, which
+is the first limit above.
 
 **The player's version differs only by their mistakes.** It's proved that it has just the things that
-they listed, that a name which is paired with a real drop changes only that drop's kind, and that a
-right list gives exactly the real drops. That imagined things come afterward, and that each button
-plays the right one of the two, is only tested.
-
-**A slow replay has the same things, in the same order.** It's proved that slowing a handful or a
-version triples each landing's delay after the real first one, and changes nothing else, and that the
-usual pace changes nothing at all. It's also proved that whatever is dealt lands from 700 to 2380 ms.
-These are only tested: that the button and the passerby outlast the longest slow replay which that
-allows, which buttons and keys the switch applies to, that a replay is played whole, that the picture
-keeps up, and that marks and saves are the same either way.
+they listed, that each lands when, where and as hard as the real thing that it was paired with, and
+that a right list gives exactly the real handful. That any extras come afterward is only tested.
 
 **A round is played in turn.** It's proved that adding or taking back changes just that one thing in
-the list, and nothing once the player has looked. Each handful is marked once, against what really
-fell, none can be skipped, and the score is the number of lists that were spot on. Saving a score
-keeps the better one for that street, and touches nothing else. That each key and button takes the
-right step, and that a score goes to the street that was played, is only tested.
+the list, and nothing once the player has looked. It's also proved that each handful is marked once,
+against what really fell, that none can be skipped, and that the score is the number of lists that
+were spot on.
 
 **A handful stays off the screen until the player looks down.** It's proved that until then a round
-gives out no drops to draw, and at each pace the same length of time for any handful, which is how long
-a passerby takes. The compiler checks that only the function which feeds the speaker can get a clip's
-drops to play, and that no view can look down on a copy of the round. No claim says what a view
-draws, so it's only tested that the words on the page, the number of things drawn and the passerby's
-pace don't depend on what fell, and that the case is emptied for each new handful.
+gives the screen nothing to draw in the case, and that a passerby's time doesn't depend on what fell.
+The compiler checks that the screen can't get at the handful through its sound, or by looking down
+early. That nothing else on the page gives it away is only tested.
 
-**A handful is saved just once.** Looking down gives a value that can't be copied or dropped, and the
-compiler checks that it goes to the one function that saves handfuls. It's proved that the round then
-can't mark that handful again, and that recording it keeps the last 30. That the saving function
-writes it once is only tested, by reading the storage back after generated steps, and after the
-browser's audio has failed.
+**A slow replay has the same things, in the same order.** It's proved that slowing triples each
+landing's delay after the real first one and changes nothing else, and that the usual pace changes
+nothing at all. It's also proved that whatever is dealt lands from 700 to 2380 ms. These are only
+tested: that a set's row is slowed in the same way, that a replay is played whole, that its button and
+passerby outlast it, and that a list is marked and saved the same way at either pace.
 
-**A set's handfuls are played once, whole, in order and unseen.** It's proved that a set is dealt its
-street's number and kinds of things. Until the answer, it gives out each handful once and in order,
-none while it's paused, and no drops to draw. It takes an answer only after the last passerby, and
-only once. These are only tested: the six seconds, that each handful reaches the speaker and rings
-out before the next, that nothing else sounds, that leaving ends the set, and that the screen is the
-same whatever fell.
+### A whole set
 
-**A set's takings are the exact sum of the coins dropped.** That's proved, as is that the things given
-to the case are just those that fell, and that each row has its own drops, pips and takings so far.
-It's proved that an answer is accepted just when, once trimmed, it's digits that come to 9999 or
-less. The verdict, the reasons for a refusal, the legend, the figures on the screen and where things
-lie in the case are only tested.
+**A set's handfuls are played once, whole, in order and unseen.** It's proved that each has the
+street's number and kinds of things. It's also proved that, until the answer, a set brings each one on
+once and in order, none while it's paused, and gives the screen nothing to draw in the case. These are
+only tested: the six seconds, that each handful rings out before the next, that nothing else sounds,
+that leaving ends the set, and that nothing on the page gives a handful away.
 
-**A set is saved once at most, and never changes what the player practices.** It's proved that a set
-is handed out to be saved just once, and not if a silence was noted. Recording it keeps the last ten
-and each street's longest that was spot on, and touches nothing else. The compiler checks that it
-goes to the one function that saves sets. Writing it once, noticing a silence and opening a save from
-before sets are only tested. test/sets.mjs plays sets in real time, and halts Chromium's audio.
+**A set's takings are the exact sum of the coins dropped.** It's proved that each row has its own
+handful and that handful's exact pips. The handfuls are then gathered into one heap, and it's proved
+that the takings are that heap's exact sum, and agree with the case and the last row. That the heap
+has all of every handful is only tested, as are the takings so far and the verdict.
 
-**Saving one thing doesn't lose another.** The progress can be edited only by hearing a kind,
-recording a handful, a score or a set, and forgetting the mix-ups. It's proved that each leaves the
-rest alone, and that the last is done only after the player says yes. That the page never saves a
-blank record in place of the whole is only tested.
+**An answer is final.** It's proved that an answer is taken only after the last passerby, and only
+once. It's also proved that it's accepted just when it's digits that come to 9999 or less, ignoring
+spaces around it.
 
-The proofs about the page's state and handlers rest on Stet's experimental model of a page. Those
-about a result cover only the calls that return.
+### Saving
 
-Nobody has listened to the page. Its sound was checked by measurement, so how pleasant the coins are
-and how hard the streets are haven't been judged by ear.
+**A handful is saved just once.** It's proved that looking down hands it over for saving only once,
+and that saving keeps the last 30. The compiler checks that it can't be copied or lost on the way.
+
+**A set is saved once at most, and never changes what the player practices.** It's proved that it's
+handed over for saving only once, and not if the page noticed a silence. It too can't be copied or
+lost on the way. It's proved that saving keeps the last ten, and each street's longest that was spot
+on. Noticing a silence, and opening a save from before sets, are only tested. test/sets.mjs plays sets
+in real time, and halts Chromium's audio.
+
+**Saving one thing doesn't lose another.** The save changes only when a kind is heard, when a handful,
+a score or a set is recorded, and when the mix-ups are forgotten. It's proved that each of these leaves
+the rest alone, that a street keeps its better score, and that forgetting needs the player's yes. That
+the page never writes a blank save over the whole is only tested.
 
 ## What was decided where the brief is silent
 
