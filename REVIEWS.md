@@ -56,3 +56,47 @@ All but the last of these used the built page in Chromium, with real clicks, key
   kinds, with either misses or extras.
 
 Nobody listened to the page, and no real phone was used. The bounces' peaks weren't measured again.
+
+## 2027-01-09, a second look, at f58e95c
+
+No new bug was found. The code hasn't changed since the review above, so its two bugs are still open.
+
+### For the owner to decide
+
+- **Should a coin count as heard if it never landed?** As a new player on Count, type P, T, S and B,
+  0.16 seconds apart. Each key stops the drop before it, which would have landed at 0.26 seconds, so
+  only the Button sounds. All four are saved as heard, and Quiet Lane opens.
+- **Should two wrong names in order count as two mix-ups?** This is README.md's first limit, in a case
+  with no miss and no extra. A save that has Pip, Tern, Sol listed as Tern, Moon, Sol gives one pair,
+  "Pip and Moon". A player who took each of the first two for the next lower coin would practice
+  neither of those mistakes.
+- **Should the case stay in view on a phone that's held sideways?** At 844 by 390, pressing the Washer
+  on Learn shows neither its fall nor its voiceprint, since both are off the screen. On looking down
+  in a round, the running total is above the top of the screen.
+
+Three smaller things were seen.
+
+- At 320 pixels wide, a long name pushes the pairs' "Compare" buttons partly out of their table, which
+  then scrolls sideways. It fits at 360.
+- With the processor slowed six times, a replay's picture ran up to 0.17 seconds ahead of its sound.
+- The four seconds in bug 2 above also err the other way. A halt 4.1 seconds into a handful that rang
+  for 4.6 left the set kept, where README.md would drop it. Only the end of a ring was lost.
+
+### What was tried
+
+All but the last of these used the built page in Chromium.
+
+- About 4,900 random steps across all the screens, with the page's clock sped up. There was no error,
+  no handful showed early, and a review or a finished set always went back to what fell and its total.
+- The bounces' peaks, measured again for all eight kinds. The four over 100% are as README.md gives
+  them. The guitar peaks at 0.10 of full scale, so it can't make the loudest handful clip.
+- A set played by keyboard alone from a blank save, keys with Caps Lock or a dialog open, and the
+  question arriving under the Keys dialog.
+- Touch at six screen sizes, double taps on a set's steps, high contrast, and all 28 pairs at once.
+- A Festival Night set of 10 with the processor slowed six times. No handful was cut short.
+- Leaving a round, playing in a second window and coming back by Back. No handful was lost, and the
+  table of mix-ups followed the other window.
+- 600 slow replays in a row. The page's memory stayed level.
+- `stet test --js`, which passed the 76 tests that can run as JavaScript.
+
+Nobody listened to the page, and no real phone, screen reader or other browser was used.
