@@ -1,5 +1,7 @@
-import test_tabs { css, open_blank_tab, open_tab, role, wait }
-import ./helpers { FakeSpeaker, answer, heard, start_round }
+import test_tabs { BrowserTab, css, open_blank_tab, open_tab, role, wait }
+import ./helpers { FakeSpeaker, answer, finish_set, heard, open_with_history, start_round }
+import ./rules/drops { Drop }
+import ./rules/round { Attempt }
 
 test "the real speaker plays one coin after another, over the guitar" with test_tabs {
   tab = open_tab("/")
@@ -105,4 +107,50 @@ test "no run of random steps breaks the page" with test_tabs, Speaker = FakeSpea
   set_time_limit(120s)
   tab = start_round("Festival Night")
   tab.run_random_steps(60)
+}
+
+// Whatever a player can walk away from on Count.
+type Left = list | review | summary | set_under_way | unanswered_set | finished_set
+
+fn leave_on_count(tab: BrowserTab, left: Left) {
+  tab.click(if left is :list | :review | :summary { "Start busking" } else { "Play a set" })
+  match left {
+    :list => tab.press("p")
+    :review => answer(tab, [:pip])
+    :summary => for _ in 1..=5 {
+      for key in ["p", "d", "n"] { tab.press(key) }
+    }
+    :set_under_way => {}
+    :unanswered_set => wait(18s)
+    :finished_set => finish_set(tab, 3, "1")
+  }
+}
+
+// The page's words, how much is drawn and what has just been played, after each step. A step is a
+// control or a key.
+fn study(tab: BrowserTab, steps: [Str]) -> List<(Text, Int, List<List<Drop>>)> {
+  var seen = List<(Text, Int, List<List<Drop>>)>()
+  for step in steps {
+    plays = Speaker.play.calls.size
+    if step.size == 1 { tab.press(step) } else { tab.click(step) }
+    played = Speaker.play.calls[plays..].map(call => call.args.drops)
+    seen.push((tab.screen(), tab.count(css("body *")), played))
+  }
+
+  seen
+}
+
+test "Learn and Mix-ups look and work the same, whatever is left on Count"
+    with test_tabs, Speaker = FakeSpeaker {} {
+  busy = open_with_history(List.filled(6, Attempt { fell: [:pip], listed: [:tern] }))
+  busy.set_frame_rate(1)
+  busy.click("Count")
+  leave_on_count(busy, each(Left.all))
+  idle = open_tab("/")
+  idle.click("Count")
+
+  learn: List<Str> = ["Learn", "Hear the Moon", "Hard", "s", "r", "d", "n", "y"]
+  mixups: List<Str> = ["Mix-ups", "Compare Pip and Tern", "w"]
+  steps = if each(true, false) { learn + mixups } else { mixups + learn }
+  expect study(busy, steps) == study(idle, steps)
 }
