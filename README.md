@@ -209,9 +209,11 @@ the page never writes a blank save over the whole is only tested.
 - The table of pairs shows the worst five, with a button for the rest.
 - A pause during a set's last passerby doesn't hold the question. Showing a hidden tab again doesn't
   end a pause.
-- Once the player has looked down, a set waits while they visit another screen. Its things are laid
-  in rows, and drawn smaller if there are over a dozen, so that none is hidden. While a row plays, the
-  case shows that handful alone. A set has no voiceprints and no letter keys, so Tab and Enter work it.
+- Once the player has looked down, a set waits on Count with its legend. Learn and Mix-ups look and
+  work the same whatever is waiting there.
+- A finished set's things are laid in rows, and drawn smaller if there are over a dozen, so that none
+  is hidden. While a row plays, the case shows that handful alone. A set has no voiceprints and no
+  letter keys, so Tab and Enter work it.
 
 ## The code
 

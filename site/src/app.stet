@@ -91,7 +91,7 @@ view Page() {
         }
       </tabs.Panel>
       <Prints/>
-      if sets.current is some(playing) { <Legend street={playing.street}/> }
+      if game.shown_set is some(playing) { <Legend street={playing.street}/> }
     </main>
     <dialog.ConfirmDialog/>
   </div>

@@ -1,6 +1,7 @@
 // Which screen the player is on, and the round that they're playing.
 import ../rules/clips { Clip }
 import ../rules/kinds { Kind }
+import ../rules/performance { Performance }
 import ../rules/round { Marked, Round }
 import ../rules/streets { Street }
 import ./crowd { Crowd }
@@ -24,6 +25,9 @@ pub live reviewed: Round? = if @screen == :count and @current?.phase is some(:lo
 } else {
   none
 }
+
+// The set, unless it's waiting while the player is on another screen.
+pub live shown_set: Performance? = if @screen == :count { sets.current } else { none }
 
 pub live unheard = player.progress.unheard(@street)
 

@@ -5,7 +5,6 @@ import ../rules/round { Round }
 import ../rules/tones
 import ../state/game
 import ../state/playback
-import ../state/sets
 import ./keys { KeysHint }
 import ./voiceprint { Voiceprint }
 
@@ -28,7 +27,7 @@ fn names_of(handful: [Drop]) -> Text { handful.map(drop => drop.kind.label).join
 
 pub view Prints() {
   // In one print, a set's handfuls would all be on top of each other.
-  if sets.current is not none { return }
+  if game.shown_set is not none { return }
   if game.reviewed is some(playing) {
     <BothPrints playing={playing}/>
   } else if game.screen != :count or not playback.visible.is_empty() {
