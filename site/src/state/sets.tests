@@ -1,8 +1,9 @@
 import json
 import test_tabs { BrowserTab, css, open_tab, wait }
-import ../helpers { FakeCrowd, FakeSpeaker, finish_set, heard, start_set }
-import ../rules/drops
+import ../helpers { FakeCrowd, FakeSpeaker, SameCrowd, finish_set, heard, start_set }
+import ../rules/drops { Drop }
 import ../rules/progress { Progress }
+import ../rules/tones
 import ../sound/speaker { Speaker }
 
 with test_tabs, Speaker = FakeSpeaker {}
@@ -181,4 +182,54 @@ test "whatever the player does, each handful sounds in its turn, and a set is sa
     stored = tab.stored(:local, "progress") else panic("the test saved some progress")
     expect json.decode<Progress>(stored).sets.size == saved
   }
+}
+
+// `halts` says how far into each handful the browser halts its sound, until that passerby has gone.
+data HaltingSpeaker { halts: List<Int?>, played: Int = 0 }
+
+HaltingSpeaker is Speaker {
+  fn play(edit self, _drops: List<Drop>) -> Bool {
+    @played += 1
+    true
+  }
+
+  fn stop(self) {}
+  fn was_halted_within(self, ms: Int) -> Bool { @halts[@played - 1] is some(at_ms) and at_ms < ms }
+  fn set_guitar(self, is_on: Bool) -> Bool { is_on }
+}
+
+// Whether the player is told that a finished set isn't kept, and how many are saved.
+fn fate(tab: BrowserTab) -> (Bool, Int) {
+  stored = tab.stored(:local, "progress") else panic("the test saved some progress")
+  (tab.count(css(".unkept")) == 1, json.decode<Progress>(stored).sets.size)
+}
+
+test "a set is kept if its sound is halted once a handful has rung out"
+    with Crowd = FakeCrowd { tosses: [[:pip, :tern], [:sol, :button, :tern], [:pip, :pip]] },
+      Speaker = HaltingSpeaker { halts: each<List<Int?>>([none, none, 3200], [3200, none, none]) } {
+  tab = start_set("Quiet Lane", 3)
+  finish_set(tab, 3, "63")
+  expect fate(tab) == (false, 1)
+  tab.click("Change street")
+  expect tab.texts(css(".best-set")) == ["Best set: 3"]
+}
+
+const long_ring: List<Drop> = [Drop { kind: :pip, at_ms: 700 }, Drop { kind: :sol, at_ms: 1375 }]
+
+expect tones.silent_ms(long_ring) == 4500
+
+test "a set isn't kept if its sound is halted late in a long ring, or never comes back"
+    with Crowd = SameCrowd { drops: long_ring },
+      Speaker = HaltingSpeaker { halts: each<List<Int?>>([4100, none, none], [4800, 0, 0]) } {
+  tab = start_set("Quiet Lane", 3)
+  finish_set(tab, 3, "153")
+  expect fate(tab) == (true, 0)
+}
+
+test "a set is kept if its sound is halted just after a long ring"
+    with Crowd = SameCrowd { drops: long_ring },
+      Speaker = HaltingSpeaker { halts: [4800, none, none] } {
+  tab = start_set("Quiet Lane", 3)
+  finish_set(tab, 3, "153")
+  expect fate(tab) == (false, 1)
 }
