@@ -1,6 +1,10 @@
 import json
+import random
 import test_tabs { BrowserTab, css, open_tab, wait }
-import ../helpers { FakeCrowd, FakeSpeaker, SameCrowd, finish_set, heard, start_set }
+import ../helpers {
+  FakeCrowd, FakeSpeaker, SameCrowd, finish_set, heard, open_with_history, start_set,
+}
+import ../rules/dealing
 import ../rules/drops { Drop }
 import ../rules/progress { Progress }
 import ../rules/tones
@@ -232,4 +236,40 @@ test "a set is kept if its sound is halted just after a long ring"
   tab = start_set("Quiet Lane", 3)
   finish_set(tab, 3, "153")
   expect fate(tab) == (false, 1)
+}
+
+// How long before its passerby's time is up a handful is halted, in fifths of a second.
+type Lead = Int where 1 <= it <= 30
+
+fn halts_of(leads: [Lead?]) -> List<Int?> { leads.map(lead => lead.map(it => 6000 - 200 * it)) }
+
+test "halts cost a set just when they cut a ring, and say nothing of what fell until the look down" (
+  street: Street,
+  seed: u64,
+  leads: [Lead?; 3],
+) with Crowd = FakeCrowd {}, Speaker = HaltingSpeaker { halts: halts_of(leads) + halts_of(leads) } {
+  set_time_limit(120s)
+  tab = open_with_history([])
+  tab.set_frame_rate(1)
+  for target in ["Count", street.label] { tab.click(target) }
+
+  // Two sets are halted at the same moments, with different handfuls.
+  var rng = random.new(seed), seen = List<Text>(), saved = 0
+  for start in ["Play a set", "Play another set"] {
+    handfuls = dealing.deal_set(street, 3, edit rng)
+    Crowd.deal_set.answer_next(handfuls)
+    tab.click(start)
+    var is_whole = true
+    for i, halt in halts_of(leads) {
+      if halt is some(ms) and ms < tones.silent_ms(handfuls[i].drops) { is_whole = false }
+      wait(6s)
+      seen.push(tab.screen())
+    }
+
+    finish_set(tab, 0, "1")
+    if is_whole { saved += 1 }
+    expect fate(tab) == (not is_whole, saved)
+  }
+
+  expect seen[..3] == seen[3..]
 }
