@@ -35,6 +35,10 @@ first passerby through its look down, a silent legend gives each kind's picture,
 - **Keeping.** The last ten sets are listed under the streets, and each street shows its longest set
   that was spot on. A set is saved once at most, and not at all if a handful couldn't be sounded. It
   never changes what you practice, and "Forget my mix-ups" leaves it alone.
+- **Halts.** A browser may halt its sound, as a phone does for a call. If that still holds when the
+  passerby's time is up, it costs the set just when their handful hadn't rung out. No handful rings out
+  within 1.4 seconds, so you're warned of a halt that early as the passerby goes. For a later one the
+  warning would hint at what fell, so it waits for the look down.
 
 ## Slow replays
 
@@ -61,9 +65,9 @@ set until a reload. Switching it plays nothing, and leaves what's playing alone.
   half-made list and the round's score so far.
 - **A save that can't be read starts the player afresh,** without a word. The old text stays in the
   browser's storage, under "progress.unread".
-- **The page can't notice every silence.** A set goes unkept if an audio call fails, or if the browser
-  halts the sound during a handful and still has it halted when that passerby's time is up. It's
-  kept after a shorter halt, on a muted device, or if the browser never lets the sound start.
+- **The page can't notice every silence.** A set goes unkept if an audio call fails, or for a halt as
+  Sets says. It's kept after a halt that ends before the passerby's time is up, on a muted device, or
+  if the browser never lets the sound start.
 
 ## The rules, and how they're checked
 
@@ -175,10 +179,16 @@ spaces around it.
 and that saving keeps the last 30. The compiler checks that it can't be copied or lost on the way.
 
 **A set is saved once at most, and never changes what the player practices.** It's proved that it's
-handed over for saving only once, and not if the page noticed a silence. It too can't be copied or
-lost on the way. It's proved that saving keeps the last ten, and each street's longest that was spot
-on. Noticing a silence, and opening a save from before sets, are only tested. test/sets.mjs plays sets
-in real time, and halts Chromium's audio.
+handed over for saving only once. It too can't be copied or lost on the way. It's proved that saving
+keeps the last ten, and each street's longest that was spot on. Opening a save from before sets is only
+tested.
+
+**A set that was played whole is kept.** It's proved that an answered set is handed over for saving
+unless the page noticed a failed audio call, or a halt before that handful had rung out. It's also
+proved that by the look down the player is warned of just those sets, and that until then the warning
+doesn't depend on what fell, so long as each handful rings for 1.4 seconds. These are only tested: that
+each does, that it's silent by the time that's worked out for it, and noticing a failure or a halt.
+test/sets.mjs plays sets in real time, and halts Chromium's audio.
 
 **Saving one thing doesn't lose another.** The save changes only when a kind is heard, when a handful,
 a score or a set is recorded, and when the mix-ups are forgotten. It's proved that each of these leaves

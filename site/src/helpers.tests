@@ -18,7 +18,7 @@ pub data FakeSpeaker { works: Bool = true }
 pub FakeSpeaker is Speaker {
   fn play(self, _drops: List<Drop>) -> Bool { @works }
   fn stop(self) {}
-  fn was_halted_within(self, _ms: Int) -> Bool { false }
+  fn halted_at_ms(self) -> Int? { none }
   fn set_guitar(self, is_on: Bool) -> Bool { is_on and @works }
 }
 

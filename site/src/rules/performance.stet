@@ -8,8 +8,12 @@ import ./drops { Drop, kinds_of }
 import ./kinds
 import ./spread
 import ./streets { Street }
+import ./tones
 
 pub const passerby_time = 6s
+
+// Nothing that's dealt has rung out this soon, so a halt before then costs a set whatever fell.
+const shortest_ring_ms = 1400
 
 // How many passersby a set has.
 pub type Length = Int where it == 3 or it == 6 or it == 10
@@ -36,23 +40,29 @@ pub fn Finished.hand_in(take self) -> Outcome {
 // A set stays `between` two passersby only while it's paused.
 pub type Phase = between | passing | answering | looking
 
-// `come` is how many passersby have come so far, and `was_silent` says that a handful couldn't be
-// sounded.
+// `come` is how many passersby have come so far. `is_lost` says that a handful wasn't sounded whole,
+// and `is_warned` that the player may be told so.
 pub type Performance {
   pub readonly street: Street,
   pub readonly length: Length,
   pub readonly come: Size = 0,
   pub readonly phase: Phase = :between,
   pub readonly is_paused: Bool = false,
-  pub readonly was_silent: Bool = false,
+  pub readonly is_warned: Bool = false,
   pub readonly outcome: Outcome? = none,
+  is_lost: Bool = false,
   handfuls: List<Handful>,
 }
   claim @come <= @length and @handfuls.size == @length
   claim if @phase == :between { @come < @length }
+  claim if @phase == :passing { @come > 0 }
 
   // Nobody is asked for the takings before every passerby has come.
   claim if @phase is not (:between | :passing) { @come == @length }
+
+  // No warning is false, and a set is never thrown away without one.
+  claim if @is_warned { @is_lost }
+  claim if @phase == :looking { @is_warned == @is_lost }
 
   // The takings are known only once the player has looked, and are the exact sum of what fell.
   claim (@outcome is not none) == (@phase == :looking)
@@ -72,7 +82,7 @@ pub fn Performance.new(
   require handfuls.size == length
   claim result.street == street and result.handfuls == handfuls
   claim result.come == 0 and result.phase == :between and not result.is_paused
-  claim not result.was_silent
+  claim not result.is_lost
 
   Performance { street, length, handfuls }
 }
@@ -119,18 +129,37 @@ pub fn Performance.set_paused(edit self, is_paused: Bool) {
 }
 
 pub fn Performance.note_silence(edit self) {
-  claim identical(self, Performance { ..old self, was_silent: true })
+  claim identical(self, Performance { ..old self, is_lost: true, is_warned: true })
 
-  @was_silent = true
+  @is_lost = true
+  @is_warned = true
+}
+
+// The present passerby's sound was halted this far in, and hasn't come back. Whether that cut their
+// handful short may tell a Sol from a Pip, and then the warning waits for the look down.
+pub fn Performance.note_halt(edit self, at_ms: Int) {
+  require @phase == :passing
+  spec ring_ms = tones.silent_ms(old @handfuls[@come - 1].drops)
+  claim identical(self, Performance { ..old self, is_lost: @is_lost, is_warned: @is_warned })
+  claim @is_lost == (old @is_lost or at_ms < ring_ms)
+
+  // What the player is told doesn't depend on what fell.
+  claim if ring_ms >= shortest_ring_ms {
+    @is_warned == (old @is_warned or at_ms < shortest_ring_ms)
+  }
+
+  if at_ms >= tones.silent_ms(@handfuls[@come - 1].drops) { return }
+  @is_lost = true
+  if at_ms < shortest_ring_ms { @is_warned = true }
 }
 
 // An answer counts only when it's asked for, and is then final. Returns the set if it's to be kept.
 pub fn Performance.look_down(edit self, answer: Answer) -> Finished? {
-  claim (result is not none) == (old @phase == :answering and not @was_silent)
+  claim (result is not none) == (old @phase == :answering and not @is_lost)
   claim if result is some(finished) { @outcome == finished.outcome }
   claim if old @phase == :answering {
     @outcome?.answer == answer
-      and identical(self, Performance { ..old self, phase: :looking, outcome: @outcome })
+      and identical(self, Performance { ..old self, phase: :looking, outcome: @outcome, is_warned: @is_lost })
   } else {
     identical(self, old self)
   }
@@ -140,7 +169,8 @@ pub fn Performance.look_down(edit self, answer: Answer) -> Finished? {
   outcome = Outcome { street: @street, length: @length, takings, answer }
   @outcome = outcome
   @phase = :looking
-  if @was_silent { none } else { Finished { outcome } }
+  @is_warned = @is_lost
+  if @is_lost { none } else { Finished { outcome } }
 }
 
 // Everything that fell, to lie in the case.

@@ -38,6 +38,22 @@ test "a set has all of its street's kinds, and each handful rings out before the
     < passerby_time.ms()
 }
 
+// A handful's last thing lands no sooner than this, with the fewest things and the shortest gaps.
+test "nothing that's dealt has rung out while a halt is still warned of at once" {
+  street = each(Street.all)
+  at_ms = 700 + (street.fewest - 1) * (street.gap_ms * 60 / 100)
+  var rng = random.new(7)
+  for handful in dealing.deal_set(street, 1000, edit rng) {
+    expect handful.drops.any(drop => drop.at_ms >= at_ms)
+  }
+
+  for kind in Kind.all {
+    for force in drops.gentlest..=drops.hardest {
+      expect tones.silent_ms([Drop { kind, at_ms, force }]) >= shortest_ring_ms
+    }
+  }
+}
+
 fn kept(edit playing: Performance, answer: Answer) -> Outcome? {
   finished = playing.look_down(answer) else return none
   finished.hand_in()

@@ -9,8 +9,8 @@ pub port Speaker {
   play(drops: List<Drop>) -> Bool
   stop()
 
-  // Whether the browser has halted its sound, less than this far into what was last played.
-  was_halted_within(ms: Int) -> Bool
+  // If the browser has its sound halted, how long after the start of what was last played.
+  halted_at_ms() -> Int?
 
   // It answers whether the guitar is now playing.
   set_guitar(is_on: Bool) -> Bool
@@ -21,7 +21,7 @@ pub data WebSpeaker {}
 pub WebSpeaker is Speaker {
   fn play(self, drops: List<Drop>) -> Bool { play_coins(drops) }
   fn stop(self) { stop_coins() }
-  fn was_halted_within(self, ms: Int) -> Bool { coins_halted_within(ms) }
+  fn halted_at_ms(self) -> Int? { coins_halted_at_ms() }
   fn set_guitar(self, is_on: Bool) -> Bool { switch_guitar(is_on) }
 }
 
@@ -41,10 +41,11 @@ fn play_coins(drops: [Drop]) -> Bool {
 fn stop_coins() { hush(@coins.take()) }
 
 // A context that has yet to start isn't running either, but its clock is still at zero.
-fn coins_halted_within(ms: Int) -> Bool {
-  voice = @coins else return false
+fn coins_halted_at_ms() -> Int? {
+  voice = try @coins
   context = voice.source.context
-  context.state != :running and 0.0 < context.current_time < voice.start_seconds + F64(ms) / 1000.0
+  if context.state == :running or context.current_time == 0.0 { return none }
+  ((context.current_time - voice.start_seconds) * 1000.0).to_int()
 }
 
 fn switch_guitar(is_on: Bool) -> Bool {

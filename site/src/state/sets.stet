@@ -41,8 +41,11 @@ action bring_passersby() {
     await sleep(due - Clock.monotonic())
 
     // A phone halts the sound for a call, and no call to the audio fails.
-    if Speaker.was_halted_within(clips.unseen_ms) { note_silence() }
-    if edit @current is some(playing) { playing.see_off() }
+    halt = Speaker.halted_at_ms()
+    if edit @current is some(playing) {
+      if halt is some(at_ms) { playing.note_halt(at_ms) }
+      playing.see_off()
+    }
   }
 }
 

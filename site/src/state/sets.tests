@@ -198,11 +198,11 @@ HaltingSpeaker is Speaker {
   }
 
   fn stop(self) {}
-  fn was_halted_within(self, ms: Int) -> Bool { @halts[@played - 1] is some(at_ms) and at_ms < ms }
+  fn halted_at_ms(self) -> Int? { @halts[@played - 1] }
   fn set_guitar(self, is_on: Bool) -> Bool { is_on }
 }
 
-// Whether the player is told that a finished set isn't kept, and how many are saved.
+// Whether the player is told that the set isn't kept, and how many are saved.
 fn fate(tab: BrowserTab) -> (Bool, Int) {
   stored = tab.stored(:local, "progress") else panic("the test saved some progress")
   (tab.count(css(".unkept")) == 1, json.decode<Progress>(stored).sets.size)
@@ -236,6 +236,15 @@ test "a set is kept if its sound is halted just after a long ring"
   tab = start_set("Quiet Lane", 3)
   finish_set(tab, 3, "153")
   expect fate(tab) == (false, 1)
+}
+
+test "a halt that would cut any handful short is warned of once its passerby has gone"
+    with Speaker = HaltingSpeaker { halts: [none, each(0, 1399), none] } {
+  tab = start_set("Quiet Lane", 3)
+  wait(6s)
+  expect fate(tab) == (false, 0)
+  wait(6s)
+  expect fate(tab) == (true, 0) and tab.texts(css("h2")) == ["Passerby 3 of 3"]
 }
 
 // How long before its passerby's time is up a handful is halted, in fifths of a second.

@@ -12,7 +12,7 @@ pub view Perform(playing: Performance) {
     <span class="where muted">"{playing.street.label}, a set of {playing.length}"</span>
     <button class="ghost small end" on.click={choose.go_to(playing.street)}>"Pack up"</button>
   </div>
-  if playing.was_silent {
+  if playing.is_warned {
     <p class="alert warning unkept" role="status">
       "A handful couldn't be sounded, so this set won't be kept."
     </p>
