@@ -1,6 +1,9 @@
-import test_tabs { BrowserTab, css, open_tab, role, wait }
-import ../helpers { FakeSpeaker, answer, heard, start_round }
+import test_tabs { BoundingBox, BrowserTab, css, open_tab, role, wait }
+import ../helpers {
+  FakeSpeaker, SameCrowd, answer, finish_set, heard, open_with_history, start_round,
+}
 import ../sound/speaker { Speaker }
+import ../state/crowd { Crowd }
 
 with test_tabs, Speaker = FakeSpeaker {}
 
@@ -71,4 +74,46 @@ test "watching the street doesn't tell whether a Sol fell, at either pace" {
   }
 
   expect watch_replay(tab) == first_seen
+}
+
+const phones: List<(Int, Int)> = [(844, 390), (667, 375), (932, 430), (375, 553), (320, 568)]
+
+fn is_on_screen(box: BoundingBox, width: Int, height: Int) -> Bool {
+  0.0 <= box.x <= F64(width) - box.width and 0.0 <= box.y <= F64(height) - box.height
+}
+
+fn expect_case_in_view(tab: BrowserTab, width: Int, height: Int) {
+  for box in tab.bounding_boxes(css(".stage, .takings")) { expect is_on_screen(box, width, height) }
+  expect tab.count(css(".takings")) == 1 and not tab.overflows_horizontally(css("html"))
+}
+
+// Scrolls just far enough to show all of a control, and presses it there.
+fn reach(tab: BrowserTab, control: Str, height: Int) {
+  box = tab.bounding_box(control)
+  tab.scroll_by(css(".page"), 0.0, max(0.0, box.y + box.height - F64(height)).ceil())
+  tab.click(control)
+}
+
+test "on a short phone, the case and its total are in view for a drop, a look down and a replay"
+    with Crowd = SameCrowd {} {
+  set_time_limit(120s)
+  (width, height) = each(phones)
+  tab = open_with_history([])
+  tab.resize(width, height)
+  tab.set_frame_rate(2)
+  reach(tab, "Hear the Washer", height)
+  wait(2s)
+  expect_case_in_view(tab, width, height)
+  expect is_on_screen(tab.bounding_box(css(".dropped")), width, height)
+
+  for target in ["Count", "Start busking", "Add Pip"] { tab.click(target) }
+  for target in ["Look down", "Your version"] {
+    reach(tab, target, height)
+    expect_case_in_view(tab, width, height)
+  }
+
+  for target in ["Pack up", "10", "Play a set"] { tab.click(target) }
+  finish_set(tab, 10, "560")
+  reach(tab, "Play passerby 10", height)
+  expect_case_in_view(tab, width, height)
 }
