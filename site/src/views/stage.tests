@@ -2,6 +2,8 @@ import test_tabs { BoundingBox, BrowserTab, css, open_tab, role, wait }
 import ../helpers {
   FakeSpeaker, SameCrowd, answer, finish_set, heard, open_with_history, start_round,
 }
+import ../rules/kinds { Kind }
+import ../rules/round { Attempt }
 import ../sound/speaker { Speaker }
 import ../state/crowd { Crowd }
 
@@ -78,8 +80,9 @@ test "watching the street doesn't tell whether a Sol fell, at either pace" {
 
 const phones: List<(Int, Int)> = [(844, 390), (667, 375), (932, 430), (375, 553), (320, 568)]
 
+// A page scrolls by whole pixels.
 fn is_on_screen(box: BoundingBox, width: Int, height: Int) -> Bool {
-  0.0 <= box.x <= F64(width) - box.width and 0.0 <= box.y <= F64(height) - box.height
+  0.0 <= box.x <= F64(width) - box.width and -0.5 <= box.y <= F64(height) - box.height + 0.5
 }
 
 fn expect_case_in_view(tab: BrowserTab, width: Int, height: Int) {
@@ -116,4 +119,81 @@ test "on a short phone, the case and its total are in view for a drop, a look do
   finish_set(tab, 10, "560")
   reach(tab, "Play passerby 10", height)
   expect_case_in_view(tab, width, height)
+}
+
+// Each of the panels that can have coins in the case, at its longest.
+type Panel = learn | streets | review | summary | finished_set | mixups
+
+fn open_panel(panel: Panel) -> BrowserTab {
+  tab = open_with_history(Kind.all[1..].map(kind => Attempt { fell: [:pip], listed: [kind] }))
+  tab.set_frame_rate(1)
+  for target in ["Count", "Festival Night", "10"] { tab.click(target) }
+  match panel {
+    :learn | :mixups => tab.click(if panel == :learn { "Learn" } else { "Mix-ups" })
+    :streets => {}
+    :review => {
+      tab.click("Start busking")
+      answer(tab, [:moon, :clover, :anchor, :button, :washer])
+    }
+    :summary => {
+      tab.click("Start busking")
+      for _ in 1..=5 {
+        for key in ["p", "d", "n"] { tab.press(key) }
+      }
+    }
+    :finished_set => {
+      tab.click("Play a set")
+      finish_set(tab, 10, "560")
+    }
+  }
+
+  // This drops a Washer wherever the case is empty.
+  tab.press("w")
+  tab
+}
+
+test "on any phone held either way, the case is in view from the page's top to its bottom"
+    with Crowd = SameCrowd {} {
+  set_time_limit(120s)
+  tab = open_panel(each(Panel.all))
+  for short in [320, 390, 540] {
+    for long in [480, 568, 740, 932].filter(side => side > short) {
+      for (width, height) in [(short, long), (long, short)] {
+        tab.resize(width, height)
+        for distance in [-9000.0, 9000.0] {
+          tab.scroll_by(css(".page"), 0.0, distance)
+          expect_case_in_view(tab, width, height)
+        }
+      }
+    }
+  }
+}
+
+test "on a phone, no control that's reached by Tab is under the case" with Crowd = SameCrowd {} {
+  set_time_limit(120s)
+  tab = open_panel(each(Panel.all))
+  control = css(":is(button, input):focus")
+  for (width, height) in phones + [(480, 320)] {
+    tab.resize(width, height)
+    tab.focus("Guitar")
+    stops = tab.count(css(".panel :is(button, input)")) + 1
+    for key in List.filled(stops, "tab") + List.filled(stops, "shift+tab") {
+      tab.press(key)
+      if tab.count(control) == 0 { continue }
+      box = tab.bounding_box(control)
+      expect is_on_screen(box, width, height) and not box.overlaps(tab.bounding_box(css(".stage")))
+    }
+  }
+}
+
+test "the voiceprint is under the case on a desktop, and under the cards on a tall phone" {
+  tab = open_tab("/")
+  (stage, prints) = (tab.bounding_box(css(".stage")), tab.bounding_box(css(".prints")))
+  expect (stage.width.round(), stage.height.round()) == (623.0, 390.0)
+  expect prints.x == stage.x and tab.bounding_box(css(".panel")).y == stage.y
+
+  tab.resize(390, 844)
+  boxes = tab.bounding_boxes(css(".stage, .panel, .prints"))
+  expect boxes.all(box => box.width.round() == 364.0) and boxes[0].height.round() == 172.0
+  expect boxes[0].y < boxes[1].y < boxes[2].y
 }
