@@ -40,8 +40,8 @@ pub fn Finished.hand_in(take self) -> Outcome {
 // A set stays `between` two passersby only while it's paused.
 pub type Phase = between | passing | answering | looking
 
-// `come` is how many passersby have come so far. `is_lost` says that a handful wasn't sounded whole,
-// and `is_warned` that the player may be told so.
+// `come` is how many passersby have come so far. `is_lost` says that a handful wasn't sounded
+// whole, and `is_warned` that the player may be told so.
 pub type Performance {
   pub readonly street: Street,
   pub readonly length: Length,
@@ -158,8 +158,12 @@ pub fn Performance.look_down(edit self, answer: Answer) -> Finished? {
   claim (result is not none) == (old @phase == :answering and not @is_lost)
   claim if result is some(finished) { @outcome == finished.outcome }
   claim if old @phase == :answering {
-    @outcome?.answer == answer
-      and identical(self, Performance { ..old self, phase: :looking, outcome: @outcome, is_warned: @is_lost })
+    @outcome?.answer == answer and identical(self, Performance {
+      ..old self,
+      phase: :looking,
+      outcome: @outcome,
+      is_warned: @is_lost,
+    })
   } else {
     identical(self, old self)
   }
