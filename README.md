@@ -52,6 +52,12 @@ set until a reload. Switching it plays nothing, and leaves what's playing alone.
 - **The picture.** The case, its total and the playhead follow the slower landings. The button stays
   lit, and any passerby stays in sight, until the last thing has rung out.
 
+## On a phone
+
+In a window that's at most 544 pixels wide or tall, the case and its total stay in view while the page
+scrolls. Upright, the controls pass under the case, and Tab stops them below it. Sideways, they're
+beside it. Either way the voiceprints and the legend come after the controls.
+
 ## Limits
 
 - **A list's order doesn't count, so its pairing is a guess.** The page can drill a pair that was

@@ -71,6 +71,19 @@ h3 { font: 600 1.15rem/1.2 var(--font-heading); }
   .guitar { order: 1; margin-inline-start: auto; }
 }
 
-@media (max-width: 30rem) and (min-height: 36rem) {
-  html { scroll-padding-top: calc(47vw + 3rem); }
+/* On a phone the stage sticks, as stage.css says. Upright, the focus has to stop below it. */
+@media (max-width: 34rem) {
+  html { scroll-padding-top: calc(min(47vw, 45svh) + 3rem); }
+}
+
+/* Sideways, it has a column to itself, and is small enough to fit under the masthead. */
+@media (width > 34rem) and (max-height: 34rem) {
+  .page { max-width: 78rem; }
+  h1 { flex-basis: auto; }
+  .board {
+    display: grid;
+    grid-template: "stage panel" auto "stage prints" 1fr / minmax(0, min(48%, 160svh - 14rem)) minmax(18.4rem, 1fr);
+    align-items: start;
+    column-gap: 0.8rem;
+  }
 }

@@ -8,7 +8,7 @@
 .ripple { fill: none; stroke: var(--metal); stroke-width: 2; }
 .amount { fill: var(--metal); font: 700 24px var(--font-heading); text-anchor: middle; }
 
-/* A phone's stage is cropped, and would show only a sliver of the sign. */
-@media (max-width: 30rem) and (min-height: 36rem) {
+/* On a phone, the crop or the total would leave only part of the sign. */
+@media (max-width: 34rem), (max-height: 34rem) {
   .card-sign { display: none; }
 }

@@ -11,8 +11,8 @@ import ./voiceprint { Voiceprint }
 // Every kind alone fits in this time, so their prints share a scale.
 const shortest_span_ms = 3200
 
-// prints.css has the same query.
-const narrow = "(max-width: 30rem)"
+// On a short screen the prints are beside the stage. prints.css has the same query.
+const narrow = "(max-width: 30rem), (max-height: 34rem)"
 
 var is_narrow = false
 

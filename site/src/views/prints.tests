@@ -46,8 +46,10 @@ test "the playhead shows only while the sound plays" {
 test "a review's prints are as tall on a phone as on a desktop, and their words as large" {
   tab = start_round("Festival Night")
   answer(tab, [:pip])
-  for width in [1280, 390, 360, 1280] {
-    tab.resize(width, 800)
+  for (width, height) in [
+    (1280, 800), (390, 800), (360, 800), (667, 375), (844, 390), (1280, 800),
+  ] {
+    tab.resize(width, height)
     prints = tab.bounding_boxes(css(".lane svg"))
     expect prints.size == 2 and prints.all(print => 135.0 < print.height < 220.0)
     labels = tab.bounding_boxes(css(".lane text"))
