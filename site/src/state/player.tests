@@ -1,4 +1,5 @@
-import test_tabs { BrowserTab, css, open_tab, wait }
+import json
+import test_tabs { BrowserTab, css, open_blank_tab, open_tab, wait }
 import ../helpers { FakeSpeaker }
 import ../sound/speaker { Speaker }
 
@@ -43,7 +44,8 @@ test "a drop that's left for another screen counts for nothing, and takes nothin
   }
 }
 
-test "with no sound, the landing in the picture counts" with Speaker = FakeSpeaker { works: false } {
+test "with no sound, the landing in the picture counts"
+    with Speaker = FakeSpeaker { works: false } {
   tab = open_tab("/")
   tab.click("Count")
   for name in ["Pip", "Tern", "Sol", "Button"] {
@@ -53,4 +55,98 @@ test "with no sound, the landing in the picture counts" with Speaker = FakeSpeak
   }
 
   expect tab.is_enabled("Start busking")
+}
+
+// Each way to start a drop alone or to stop one, and two that do neither.
+type Act =
+  | press_key(Kind)
+  | press_card(Kind)
+  | toss
+  | compare
+  | change_screen
+  | change_street
+  | reload
+  | guitar
+  | hide_and_show
+
+// A drop lands 260 ms after it's started.
+table Gap     | ms: Int {
+  none_at_all | 0
+  short       | 130
+  almost      | 259
+  just_enough | 260
+}
+
+type Steps = List<(Act, Gap)> where it.size <= 6
+
+// `falling` is the drop that's in the air, with how long it has been there.
+data Model { heard: List<Kind>, in_case: Kind? = none, falling: (Kind, Int)? = none }
+
+fn Model.drop(edit self, kind: Kind?) {
+  @in_case = kind
+  @falling = kind.map(it => (it, 0))
+}
+
+fn Model.pass(edit self, ms: Int) {
+  (kind, so_far) = @falling else return
+  @falling = (kind, so_far + ms)
+  if so_far + ms >= 260 and not @heard.has(kind) { @heard.push(kind) }
+}
+
+// Another screen clears the case.
+fn go_to(tab: BrowserTab, screen: Str, edit model: Model) {
+  if tab.texts(css("[aria-selected=true]")) != [screen] { model.drop(none) }
+  tab.click(screen)
+}
+
+test "whatever the player does, a kind is heard just when a drop of it alone has landed" (
+  steps: Steps,
+) {
+  set_time_limit(120s)
+  tab = open_blank_tab()
+  tab.store(:local, "progress", `{"heard":["moon"],"recent":[{"fell":["pip"],"listed":["sol"]}]}`)
+  tab.visit("/")
+  tab.set_frame_rate(4)
+  var model = Model { heard: [:moon] }
+  for (act, gap) in steps + [(Act.guitar, Gap.just_enough)] {
+    match act {
+      :press_key(kind) => {
+        tab.press(kind.name.first_bytes(1))
+        model.drop(kind)
+      }
+      :press_card(kind) => {
+        go_to(tab, "Learn", edit model)
+        tab.click("Hear the {kind.label}")
+        model.drop(kind)
+      }
+      :toss => {
+        go_to(tab, "Learn", edit model)
+        tab.click("Hard")
+        model.drop(model.in_case)
+      }
+      :compare => {
+        go_to(tab, "Mix-ups", edit model)
+        tab.click("Compare Pip and Sol")
+        model.drop(none)
+      }
+      :change_screen => go_to(tab, "Count", edit model)
+      :change_street => {
+        go_to(tab, "Count", edit model)
+        tab.click("Market Square")
+        model.drop(none)
+      }
+      :reload => {
+        tab.reload()
+        model.drop(none)
+      }
+      :guitar => tab.click("Guitar")
+      :hide_and_show => tab.hide()
+    }
+
+    wait(1ms * gap.ms)
+    model.pass(gap.ms)
+    stored = tab.stored(:local, "progress") else panic("the test saved some progress")
+    expect json.decode<Progress>(stored).heard == model.heard
+    if act == :hide_and_show { tab.show() }
+  }
 }
