@@ -146,6 +146,10 @@ is the first limit above.
 they listed, that each lands when, where and as hard as the real thing that it was paired with, and
 that a right list gives exactly the real handful. That any extras come afterward is only tested.
 
+**A street opens only once each of its kinds has landed alone.** It's proved that a street asks for
+just those of its kinds that aren't saved as heard, and that hearing one adds it and loses no other.
+That it's saved just when its drop lands, and that a closed street can't be started, are only tested.
+
 **A round is played in turn.** It's proved that adding or taking back changes just that one thing in
 the list, and nothing once the player has looked. It's also proved that each handful is marked once,
 against what really fell, that none can be skipped, and that the score is the number of lists that
@@ -215,7 +219,9 @@ the page never writes a blank save over the whole is only tested.
   got to, though its landing still stands out from its bounces.
 - Only the last 30 handfuls count, so a pair leaves practice once it has been learned.
 - A street opens once each of its kinds has been heard alone, and closes if the save is cleared.
-- If the browser can't make sound, the page says so and can still be played.
+- A kind is heard once a drop of it alone has landed, 0.26 seconds after it's pressed, even in a hidden
+  tab. One that's stopped before then counts for nothing, and it needn't ring out.
+- If the browser can't make sound, the page says so and can still be played. A silent landing counts.
 - What has been heard, those handfuls and the best scores are saved in the browser. A reload ends a
   round that's under way, but the handfuls that were already marked still count.
 - A slow "Hear it again" is always lit for 10.5 seconds, where an ordinary one has four, and its

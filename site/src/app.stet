@@ -35,8 +35,11 @@ claim never uses Progress.record except [player.record]
 claim never uses Finished.hand_in except [player.record_set]
 claim never uses Progress.record_set except [player.record_set]
 
+// Only a landing makes a kind heard.
+claim never uses Progress.hear except [player.record_landing]
+
 claim never uses Storage.set except [
-  player.hear_alone,
+  player.record_landing,
   player.record,
   player.record_score,
   player.record_set,

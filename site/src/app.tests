@@ -1,5 +1,5 @@
 import test_tabs { BrowserTab, css, open_blank_tab, open_tab, role, wait }
-import ./helpers { FakeSpeaker, answer, finish_set, heard, open_with_history, start_round }
+import ./helpers { FakeSpeaker, answer, finish_set, heard, land, open_with_history, start_round }
 import ./rules/drops { Drop }
 import ./rules/round { Attempt }
 
@@ -82,7 +82,7 @@ test "the game can be played when its save is damaged, or nothing can be saved"
   }
 
   tab.visit("/")
-  for name in ["Pip", "Tern", "Sol", "Button"] { tab.click("Hear the {name}") }
+  for name in ["Pip", "Tern", "Sol", "Button"] { land(tab, name) }
   tab.click("Count")
   tab.click("Start busking")
   answer(tab, heard())

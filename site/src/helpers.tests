@@ -88,6 +88,12 @@ pub fn open_with_history(recent: [Attempt]) -> BrowserTab {
   tab
 }
 
+// Drops a kind alone, and waits until it has landed.
+pub fn land(tab: BrowserTab, name: Str) {
+  tab.click("Hear the {name}")
+  wait(260ms)
+}
+
 pub fn start_round(street: Str, history: List<Attempt> = []) -> BrowserTab {
   tab = open_with_history(history)
   tab.click("Count")

@@ -1,6 +1,6 @@
 import json
 import test_tabs { BrowserTab, css, open_blank_tab, wait }
-import ../helpers { FakeSpeaker, answer, heard, last_played, start_round }
+import ../helpers { FakeSpeaker, answer, heard, land, last_played, start_round }
 import ../rules/drops { Drop }
 import ../rules/progress { Progress }
 import ../rules/round { Attempt }
@@ -109,7 +109,8 @@ test "hearing, playing and forgetting each keep the rest of what an earlier visi
     + `"best_scores":[["festival",3]]}`
   tab.store(:local, "progress", earlier)
   tab.visit("/")
-  for target in ["Hear the Button", "Count", "Start busking"] { tab.click(target) }
+  land(tab, "Button")
+  for target in ["Count", "Start busking"] { tab.click(target) }
   var handfuls: List<Attempt> = [Attempt { fell: [:moon], listed: [:sol] }]
   for _ in 1..=5 {
     handfuls.push(Attempt { fell: heard(), listed: heard() })

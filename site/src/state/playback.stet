@@ -27,7 +27,9 @@ pub live playing_pace = if play.running and @clip is some(shown) { shown.pace } 
 
 // The cue is unwrapped first because, in a page built by Stet 56, `some(:real) == some(:yours)`
 // can come out true.
-pub fn is_playing(cue: Cue) -> Bool { play.running and @clip is some(shown) and shown.cue == cue }
+pub fn has_clip(cue: Cue) -> Bool { @clip is some(shown) and shown.cue == cue }
+
+pub fn is_playing(cue: Cue) -> Bool { play.running and has_clip(cue) }
 
 pub fn set_guitar(is_on: Bool) {
   @is_guitar_on = is_on

@@ -10,6 +10,8 @@ import ../rules/round { Marked }
 import ../rules/streets { Street }
 import ./playback
 
+const landing_ms = 260
+
 live saved = storage.slot("progress", Progress())
 
 pub live progress = @saved.value
@@ -17,14 +19,23 @@ pub live marks = @progress.marks()
 
 pub fn hear_alone(kind: Kind, force: Force = 80, take left_in_case: Clip? = none) {
   playback.play(
-    [Clip(:alone(kind), [Drop { kind, at_ms: 260, force }])],
+    [Clip(:alone(kind), [Drop { kind, at_ms: landing_ms, force }])],
     left_in_case: left_in_case,
   )
-  @saved.change(it => it.hear(kind))
+  record_landing(kind)
+}
+
+// Whatever stops a drop also replaces its clip. This doesn't follow the picture, since a hidden tab
+// has sound but no frames.
+action record_landing(kind: Kind) {
+  restart if running
+
+  await sleep(Duration.from_ms(landing_ms))
+  if playback.has_clip(:alone(kind)) { @saved.change(it => it.hear(kind)) }
 }
 
 pub fn hear_pair(pair: Pair, take left_in_case: Clip? = none) {
-  first = Drop { kind: pair.first, at_ms: 260, across: -35 }
+  first = Drop { kind: pair.first, at_ms: landing_ms, across: -35 }
   second = Drop { kind: pair.second, at_ms: 1600, across: 35 }
   playback.play([Clip(:pair(pair), [first, second])], left_in_case: left_in_case)
 }

@@ -2,7 +2,7 @@ import json
 import random
 import test_tabs { BrowserTab, css, open_tab, wait }
 import ../helpers {
-  FakeCrowd, FakeSpeaker, SameCrowd, finish_set, heard, open_with_history, start_set,
+  FakeCrowd, FakeSpeaker, SameCrowd, finish_set, heard, land, open_with_history, start_set,
 }
 import ../rules/dealing
 import ../rules/drops { Drop }
@@ -27,7 +27,7 @@ test "a set is offered once its street is open, with 3 chosen at first" {
   tab.click("Count")
   for name in ["Pip", "Tern", "Sol", "Button"] {
     expect tab.is_disabled("Play a set")
-    tab.click("Hear the {name}")
+    land(tab, name)
   }
 
   expect tab.texts(css(".segmented button")) == ["3", "6", "10"]

@@ -1,7 +1,8 @@
 import json
 import test_tabs { BrowserTab, css, open_tab, role, wait }
 import ../helpers {
-  FakeSpeaker, answer, heard, last_played, open_with_history, progress_of, start_round, worth_of,
+  FakeSpeaker, answer, heard, land, last_played, open_with_history, progress_of, start_round,
+  worth_of,
 }
 import ../rules/kinds { Kind }
 import ../rules/streets { Street }
@@ -11,12 +12,12 @@ with test_tabs, Speaker = FakeSpeaker {}
 
 test "a street can't be played until each of its kinds has been heard alone" {
   tab = open_tab("/")
-  tab.click("Hear the Pip")
+  land(tab, "Pip")
   tab.click("Count by ear →")
   expect tab.texts(css(".coin-card b")) == ["Tern", "Sol", "Button"]
   for name in ["Tern", "Sol", "Button"] {
     expect tab.is_disabled("Start busking")
-    tab.click("Hear the {name}")
+    land(tab, name)
   }
 
   expect tab.is_enabled("Start busking")
@@ -53,6 +54,7 @@ test "however the saved progress changes, hearing the cards on show leads to a r
 ) {
   set_time_limit(120s)
   tab = open_with_history([])
+  tab.set_frame_rate(2)
   save_heard(tab, if is_after_round { Kind.all } else { before })
   for target in ["Count", street.label] { tab.click(target) }
   if is_after_round {
@@ -65,7 +67,7 @@ test "however the saved progress changes, hearing the cards on show leads to a r
   save_heard(tab, after)
   if is_after_round { tab.click("Play another round") }
   unheard = street.kinds().filter(kind => not after.has(kind))
-  for kind in unheard { tab.click("Hear the {kind.label}") }
+  for kind in unheard { land(tab, kind.label) }
   if not is_after_round or not unheard.is_empty() { tab.click("Start busking") }
   expect tab.texts(css(".where")) == ["{street.label}, 1 of 5"]
 }
