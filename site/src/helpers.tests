@@ -80,6 +80,14 @@ pub fn progress_of(heard_alone: [Kind], recent: [Attempt]) -> Progress {
   progress
 }
 
+// A history in which each of the 28 pairs has been confused once.
+pub fn every_mixup() -> List<Attempt> {
+  Kind.all.flat_map(fell => Kind.all[Int(fell) + 1..].map(listed => Attempt {
+    fell: [fell],
+    listed: [listed],
+  }))
+}
+
 // Opens the page for a player who has heard every kind, and has counted these handfuls.
 pub fn open_with_history(recent: [Attempt]) -> BrowserTab {
   tab = open_blank_tab()

@@ -1,5 +1,5 @@
 import test_tabs { BrowserTab, css, open_tab, role }
-import ../helpers { FakeSpeaker, heard, open_with_history }
+import ../helpers { FakeSpeaker, every_mixup, heard, open_with_history }
 import ../rules/round { Attempt }
 import ../sound/speaker { Speaker }
 
@@ -87,4 +87,17 @@ test "no row of pairs is cut, and a button says when there are more than five" {
 
   fewer = open_with_pairs(5)
   expect whole_rows(fewer) == 5 and fewer.count(css("[aria-expanded]")) == 0
+}
+
+test "all 28 pairs fit a narrow phone, each with its whole name, count and button" {
+  tab = open_with_history(every_mixup())
+  tab.resize(320, 568)
+  for target in ["Mix-ups", "Show all 28 pairs"] { tab.click(target) }
+  expect whole_rows(tab) == 28 and tab.texts(css(".pairs tr")).has("Anchor and Washer 1")
+  table = tab.bounding_box(css(".pairs"))
+  for box in tab.bounding_boxes(css(".pairs :is(.pair > span, td, button)")) {
+    expect table.x <= box.x and box.x + box.width <= table.x + table.width
+  }
+
+  expect not tab.overflows_horizontally(css("html, .pairs, .pairs *"))
 }
