@@ -1,5 +1,8 @@
 import test_tabs { BrowserTab, css, open_blank_tab, open_tab, role, wait }
-import ./helpers { FakeSpeaker, answer, finish_set, heard, land, open_with_history, start_round }
+import ./helpers {
+  FakeSpeaker, SameCrowd, answer, every_mixup, finish_set, heard, land, open_with_history,
+  start_round,
+}
 import ./rules/drops { Drop }
 import ./rules/round { Attempt }
 
@@ -153,4 +156,37 @@ test "Learn and Mix-ups look and work the same, whatever is left on Count"
   mixups: List<Str> = ["Mix-ups", "Compare Pip and Tern", "w"]
   steps = if each(true, false) { learn + mixups } else { mixups + learn }
   expect study(busy, steps) == study(idle, steps)
+}
+
+// From the narrowest phone up, and the narrowest panel that each layout has.
+fn expect_tables_fit(tab: BrowserTab, count: Int) {
+  for (width, height) in [(320, 568), (340, 700), (360, 700), (545, 320), (568, 320), (897, 700)] {
+    tab.resize(width, height)
+    expect tab.count(css("table")) == count
+    expect not tab.overflows_horizontally(css("html, :has(> table), table, td"))
+    for box in tab.bounding_boxes(css("table")) { expect 0.0 <= box.x <= F64(width) - box.width }
+  }
+}
+
+test "every table fits from 320 pixels up, with its longest names, heaps and numbers"
+    with test_tabs,
+      Speaker = FakeSpeaker {},
+      Crowd = SameCrowd { drops: List.filled(6, Drop { kind: :sol, at_ms: 700 }) } {
+  set_time_limit(120s)
+  tab = start_round("Festival Night", history: every_mixup())
+  tab.set_frame_rate(1)
+  for _ in 1..=5 {
+    for key in List.filled(8, "a") + ["d", "n"] { tab.press(key) }
+  }
+
+  tab.click("Show all 25 pairs")
+  expect_tables_fit(tab, 2)
+  for target in ["Mix-ups", "Show all 25 pairs"] { tab.click(target) }
+  expect_tables_fit(tab, 2)
+
+  for target in ["Count", "Change street", "10", "Play a set"] { tab.click(target) }
+  finish_set(tab, 10, "9999")
+  expect_tables_fit(tab, 1)
+  tab.click("Change street")
+  expect_tables_fit(tab, 1)
 }

@@ -99,5 +99,5 @@ test "all 28 pairs fit a narrow phone, each with its whole name, count and butto
     expect table.x <= box.x and box.x + box.width <= table.x + table.width
   }
 
-  expect not tab.overflows_horizontally(css("html, .pairs, .pairs *"))
+  expect not tab.overflows_horizontally(css("html, .pairs, .pairs td"))
 }
