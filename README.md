@@ -56,7 +56,8 @@ set until a reload. Switching it plays nothing, and leaves what's playing alone.
 
 In a window that's at most 544 pixels wide or tall, the case and its total stay in view while the page
 scrolls. Upright, the controls pass under the case, and Tab stops them below it. Sideways, they're
-beside it. Either way the voiceprints and the legend come after the controls.
+beside it. Either way the voiceprints and the legend come after the controls. Every table fits from 320
+pixels up, where a pair's name may take two lines. All of this is only tested.
 
 ## Limits
 

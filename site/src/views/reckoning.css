@@ -6,3 +6,7 @@ h2.right { color: var(--right); }
 @container (max-width: 32rem) {
   .gifts :global(:is(th, td)) { padding-inline: 0.35rem; }
 }
+
+@container (max-width: 20rem) {
+  .gifts :global(:is(th, td)) { padding-inline: 0.2rem; }
+}

@@ -5,3 +5,7 @@
 @container (max-width: 32rem) {
   .round :global(:is(th, td)) { padding-inline: 0.35rem; }
 }
+
+@container (max-width: 20rem) {
+  .round :global(:is(th, td)) { padding-inline: 0.2rem; }
+}
