@@ -75,6 +75,7 @@ pixels up, where a pair's name may take two lines. All of this is only tested.
 - **The page can't notice every silence.** A set goes unkept if an audio call fails, or for a halt as
   Sets says. It's kept after a halt that ends before the passerby's time is up, on a muted device, or
   if the browser never lets the sound start.
+- **On a very slow device, the picture may run a little ahead of the sound.**
 
 ## The rules, and how they're checked
 
@@ -215,6 +216,7 @@ the page never writes a blank save over the whole is only tested.
   list count as a mix-up, though either one alone doesn't.
 - A review says each mistake once, with its count. Once the player's version, "Compare" or "Hear it
   alone" has played there, the case goes back to what fell.
+- The player's version waits for a hidden tab, and plays when it's shown again.
 - Three of a round's five handfuls are drills, and only for pairs that turn up in that street.
 - Coins of one kind ring in step. So a second Moon joins the shimmer of the first, wherever that has
   got to, though its landing still stands out from its bounces.

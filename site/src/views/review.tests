@@ -88,6 +88,19 @@ test "moving on cuts the review short, so the last handful never plays over the 
   expect Speaker.play.calls.size == plays
 }
 
+test "the player's version waits for a hidden tab, and plays when it's shown again" {
+  tab = start_round("Quiet Lane")
+  fell = heard()
+  answer(tab, [:button])
+  wait(500ms)
+  tab.hide()
+  wait(12s)
+  expect heard() == fell
+  tab.show()
+  wait(100ms)
+  expect heard() == [:button]
+}
+
 test "the real handful is back in the case after a visit to another screen" {
   tab = start_round("Station Steps")
   fell = heard()
