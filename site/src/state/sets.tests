@@ -247,6 +247,25 @@ test "a halt that would cut any handful short is warned of once its passerby has
   expect fate(tab) == (true, 0) and tab.texts(css("h2")) == ["Passerby 3 of 3"]
 }
 
+test "a halt at 1.4 seconds is warned of only at the look down, and the warning waits with its set"
+    with Crowd = SameCrowd {}, Speaker = HaltingSpeaker { halts: [1400, none, none] } {
+  tab = start_set("Quiet Lane", 3)
+  for _ in 0..3 {
+    wait(6s)
+    expect fate(tab) == (false, 0)
+  }
+
+  finish_set(tab, 0, "168")
+  expect fate(tab) == (true, 0) and tab.texts(css("h2")) == ["Spot on!"]
+  tab.click("Learn")
+  expect fate(tab) == (false, 0)
+  tab.click("Count")
+  expect fate(tab) == (true, 0)
+  expect tab.texts(css(".takings, h2")) == ["In the case 168 pips", "Spot on!"]
+  tab.click("Change street")
+  expect tab.count(css(".sets, .best-set")) == 0
+}
+
 // How long before its passerby's time is up a handful is halted, in fifths of a second.
 type Lead = Int where 1 <= it <= 30
 

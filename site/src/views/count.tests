@@ -2,7 +2,7 @@ import json
 import test_tabs { BrowserTab, css, open_tab, role, wait }
 import ../helpers {
   FakeSpeaker, answer, heard, land, last_played, open_with_history, progress_of, start_round,
-  worth_of,
+  start_set, worth_of,
 }
 import ../rules/kinds { Kind }
 import ../rules/streets { Street }
@@ -172,4 +172,16 @@ test "packing up stops the sound, and leaves no score" {
   tab.click("Pack up")
   expect Speaker.stop.calls.size == stops + 1
   expect tab.is_focused(role(:heading, "Where will you play?")) and tab.count(css(".best")) == 0
+}
+
+test "the street and a set's length stay chosen until a reload" {
+  tab = start_set("Station Steps", 6)
+  for target in ["Pack up", "Start busking"] { tab.click(target) }
+  answer(tab, [:pip])
+  for target in ["Pack up", "Learn", "Count"] { tab.click(target) }
+  chosen = css(".street[aria-pressed=true] b, .segmented [aria-pressed=true]")
+  expect tab.texts(chosen) == ["Station Steps", "6"]
+  tab.reload()
+  tab.click("Count")
+  expect tab.texts(chosen) == ["Quiet Lane", "3"]
 }

@@ -1,6 +1,7 @@
-import test_tabs { css, open_tab, role }
-import ../helpers { FakeSpeaker, heard, last_played, start_round }
+import test_tabs { BrowserTab, css, open_tab, role }
+import ../helpers { FakeSpeaker, SameCrowd, finish_set, heard, last_played, start_round, start_set }
 import ../sound/speaker { Speaker }
+import ../state/crowd { Crowd }
 
 with test_tabs, Speaker = FakeSpeaker {}
 
@@ -42,4 +43,24 @@ test "the sheet lists the keys that work now" {
   expect tab.has_text(role(:dialog), "Add Sol") and not tab.has_text(role(:dialog), "Add Moon")
   tab.click("Close")
   expect tab.count(role(:dialog)) == 0
+}
+
+fn keys_on_sheet(tab: BrowserTab) -> List<Text> {
+  tab.click("Keys")
+  labels = tab.texts(css("dialog dt"))
+  tab.click("Close")
+  labels
+}
+
+test "a set has no letter keys while it's on show, and Learn keeps its own"
+    with Crowd = SameCrowd {} {
+  tab = start_set("Quiet Lane", 3)
+  expect keys_on_sheet(tab) == ["Show these keys"]
+  finish_set(tab, 3, "168")
+  expect keys_on_sheet(tab) == ["Show these keys"]
+  tab.press("m")
+  expect Speaker.play.calls.size == 3
+
+  tab.click("Learn")
+  expect keys_on_sheet(tab) == Kind.all.map(kind => "Hear the {kind.label}") + ["Show these keys"]
 }

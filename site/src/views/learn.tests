@@ -1,6 +1,7 @@
 import test_tabs { css, open_tab, wait }
-import ../helpers { FakeSpeaker, last_played }
+import ../helpers { FakeSpeaker, SameCrowd, answer, last_played, open_with_history }
 import ../sound/speaker { Speaker }
+import ../state/crowd { Crowd }
 
 with test_tabs, Speaker = FakeSpeaker {}
 
@@ -33,4 +34,16 @@ test "choosing a toss replays the last coin at that force" {
   expect last_played()[0].force == 100
   tab.click("Gently")
   expect last_played()[0].kind == :moon and last_played()[0].force == 50
+}
+
+test "the toss holds for a key among the streets, and not for a review's Hear it alone"
+    with Crowd = SameCrowd {} {
+  tab = open_with_history([])
+  for target in ["Hard", "Count"] { tab.click(target) }
+  tab.press("p")
+  expect last_played().map(drop => (drop.kind, drop.force)) == [(Kind.pip, 100)]
+  tab.click("Start busking")
+  answer(tab, [:tern, :sol])
+  tab.click("Hear the Pip alone")
+  expect last_played().map(drop => (drop.kind, drop.force)) == [(Kind.pip, 80)]
 }

@@ -48,6 +48,28 @@ test "the busker watches a passerby go by, and sees the case only on looking dow
   expect tab.is_visible(role(:img, "The open guitar case")) and tab.count(css(".up")) == 0
 }
 
+fn coat_and_hat(tab: BrowserTab) -> (Text?, Text?) {
+  (tab.attribute(css(".passerby"), "class"), tab.attribute(css(".passerby .hat"), "d"))
+}
+
+test "each passerby has a coat and a hat of their own, and a set has the same people as a round" {
+  tab = start_round("Market Square")
+  var people = List<(Text?, Text?)>()
+  for _ in 0..3 {
+    (coat, hat) = coat_and_hat(tab)
+    expect people.all(other => other.0 != coat and other.1 != hat)
+    people.push((coat, hat))
+    answer(tab, [:pip])
+    tab.click("Next handful")
+  }
+
+  for target in ["Pack up", "Play a set"] { tab.click(target) }
+  for person in people {
+    expect coat_and_hat(tab) == person
+    wait(6s)
+  }
+}
+
 // Where the passerby is, and whether "Hear it again" is lit, at each half second of a replay.
 fn watch_replay(tab: BrowserTab) -> List<(Text?, Int)> {
   tab.click("Hear it again")
@@ -196,4 +218,30 @@ test "the voiceprint is under the case on a desktop, and under the cards on a ta
   boxes = tab.bounding_boxes(css(".stage, .panel, .prints"))
   expect boxes.all(box => box.width.round() == 364.0) and boxes[0].height.round() == 172.0
   expect boxes[0].y < boxes[1].y < boxes[2].y
+}
+
+// The first thing that matches, in a window of this size.
+fn box_at(tab: BrowserTab, width: Int, height: Int, selector: Str) -> BoundingBox {
+  tab.resize(width, height)
+  tab.bounding_boxes(css(selector))[0]
+}
+
+test "each layout of a review begins at just its limit" with Crowd = SameCrowd {} {
+  tab = start_round("Quiet Lane")
+  answer(tab, [:pip])
+  for (width, is_above) in [(480, true), (481, false)] {
+    (title, print) =
+      (box_at(tab, width, 800, ".lane figcaption"), box_at(tab, width, 800, ".lane svg"))
+    expect (title.y + title.height <= print.y) == is_above and title.overlaps(print) != is_above
+  }
+
+  for (width, size) in [(544, (518.0, 244.0)), (545, (519.0, 325.0))] {
+    stage = box_at(tab, width, 800, ".stage")
+    expect (stage.width.round(), stage.height.round()) == size
+  }
+
+  for (height, column) in [(544, ".panel"), (545, ".stage")] {
+    (prints, above) = (box_at(tab, 1000, height, ".prints"), box_at(tab, 1000, height, column))
+    expect prints.x == above.x and prints.y >= above.y + above.height
+  }
 }

@@ -1,6 +1,7 @@
-import test_tabs { BrowserTab, css }
-import ../helpers { FakeSpeaker, answer, heard, start_round, worth_of }
+import test_tabs { BrowserTab, css, role, wait }
+import ../helpers { FakeSpeaker, SameCrowd, answer, heard, start_round, worth_of }
 import ../sound/speaker { Speaker }
+import ../state/crowd { Crowd }
 
 with test_tabs, Speaker = FakeSpeaker {}
 
@@ -78,3 +79,26 @@ expect plan([
   Pair { first: :pip, second: :tern },
   Pair { first: :sol, second: :button },
 ]) == "3 of its 5 handfuls will drill pairs that you've confused, and Pip and Tern will be one."
+
+fn expect_street_alone(tab: BrowserTab) {
+  expect tab.is_visible(role(:img, "Quiet Lane")) and tab.count(css(".dropped, .prints")) == 0
+}
+
+test "a summary has the street beside it, or a coin that's dropped until another screen is visited"
+    with Crowd = SameCrowd {} {
+  tab = start_round("Quiet Lane")
+  _ = play_round(tab, :tern)
+  summary: List<Text> = ["5 of 5 spot on", "You took 280 pips at Quiet Lane, and counted 280."]
+  expect tab.texts(css("h2, .totals")) == summary
+  expect_street_alone(tab)
+
+  tab.press("m")
+  wait(1s)
+  expect heard() == [:moon] and tab.is_visible(role(:img, "Voiceprint: Moon"))
+  expect tab.texts(css(".takings")) == ["In the case 10 pips"]
+  expect tab.texts(css("h2, .totals")) == summary
+
+  for screen in ["Learn", "Count"] { tab.click(screen) }
+  expect tab.texts(css("h2, .totals")) == summary
+  expect_street_alone(tab)
+}
