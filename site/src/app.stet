@@ -9,12 +9,11 @@ import ./state/crowd { Crowd, RandomCrowd }
 import ./state/game { Screen }
 import ./state/playback
 import ./state/player
-import ./state/sets
 import ./views/count { Count }
-import ./views/keys { KeysButton }
+import ./views/keys { KeysButton, KeysHint }
 import ./views/learn { Learn }
 import ./views/legend { Legend }
-import ./views/prints { Prints }
+import ./views/prints { BothPrints, LatestPrint }
 import ./views/record { Record }
 import ./views/stage { Stage }
 
@@ -23,9 +22,9 @@ with Speaker = WebSpeaker {}, Crowd = RandomCrowd {}
 // Until the player looks down, a handful's drops go only to the speaker. No view can get them by
 // asking for the sound, or by looking down on a copy of the round or the set.
 claim never uses Clip.audible except [playback.send_to_speaker]
-claim never uses Round.look_down except [game.mark_current]
-claim never uses Performance.bring_next except [sets.bring_next]
-claim never uses Performance.look_down except [sets.answer_current]
+claim never uses Round.look_down except [game.mark_handful]
+claim never uses Performance.bring_next except [game.bring_next]
+claim never uses Performance.look_down except [game.answer_set]
 
 // Each handful that's marked has to be handed in once, and that's the only way for one to be saved.
 claim never uses Marked.hand_in except [player.record]
@@ -93,9 +92,20 @@ view Page() {
           :mixups => <Record/>
         }
       </tabs.Panel>
-      <Prints/>
-      if game.shown_set is some(playing) { <Legend street={playing.street}/> }
+      <UnderStage/>
     </main>
     <dialog.ConfirmDialog/>
   </div>
+}
+
+view UnderStage() {
+  match game.on_show {
+    :another_screen => <LatestPrint/>
+    :streets | :summary(_) => if not playback.visible.is_empty() { <LatestPrint/> }
+    :listing(_) => <KeysHint/>
+    :review(playing) => <BothPrints playing={playing}/>
+
+    // In one print, a set's handfuls would all be on top of each other.
+    :set(playing) => <Legend street={playing.street}/>
+  }
 }

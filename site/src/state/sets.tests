@@ -1,3 +1,4 @@
+// The tests of a set's steps in game.stet. Those of a round's are in game.tests.
 import json
 import random
 import test_tabs { BrowserTab, css, open_tab, wait }
@@ -7,8 +8,10 @@ import ../helpers {
 import ../rules/dealing
 import ../rules/drops { Drop }
 import ../rules/progress { Progress }
+import ../rules/streets { Street }
 import ../rules/tones
 import ../sound/speaker { Speaker }
+import ./crowd { Crowd }
 
 with test_tabs, Speaker = FakeSpeaker {}
 

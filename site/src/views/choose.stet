@@ -5,7 +5,6 @@ import ../rules/performance
 import ../rules/streets { Street }
 import ../state/game
 import ../state/player
-import ../state/sets
 import ./coin { Coin }
 import ./focus
 import ./history { LatestSets }
@@ -64,7 +63,7 @@ view SetOffer() {
     <button disabled={not game.unheard.is_empty()} on.click={start_set()}>"Play a set"</button>
     <div class="segmented" role="group" aria-label="Passersby in a set">
       for length in performance.lengths {
-        <button aria-pressed={length == sets.length} on.click={sets.choose_length(length)}>
+        <button aria-pressed={length == game.set_length} on.click={game.choose_set_length(length)}>
           "{length}"
         </button>
       }

@@ -1,7 +1,6 @@
 // The screen where a round or a set is chosen and played.
 import ../rules/round { Round }
 import ../state/game
-import ../state/sets
 import ./choose { ChooseStreet }
 import ./listen { Listen }
 import ./perform { Perform }
@@ -9,21 +8,14 @@ import ./review { Review }
 import ./summary { Summary }
 
 pub view Count() {
-  match game.current {
-    none => if sets.current is some(playing) {
-      <Perform playing={playing}/>
-    } else {
-      <ChooseStreet/>
-    }
-    some(played) if played.phase == :finished => <Summary played={played}/>
-    some(playing) => {
-      <RoundBar playing={playing}/>
-      if playing.phase == :listening {
-        <Listen playing={playing}/>
-      } else {
-        <Review playing={playing}/>
-      }
-    }
+  if game.on_show is :listing(playing) | :review(playing) { <RoundBar playing={playing}/> }
+  match game.on_show {
+    :another_screen => {}
+    :streets => <ChooseStreet/>
+    :listing(playing) => <Listen playing={playing}/>
+    :review(playing) => <Review playing={playing}/>
+    :summary(played) => <Summary played={played}/>
+    :set(playing) => <Perform playing={playing}/>
   }
 }
 

@@ -5,7 +5,6 @@ import widgets/shortcuts { Command, KeyCaps }
 import ../rules/kinds { Kind }
 import ../rules/round { Round }
 import ../state/game
-import ../state/sets
 import ./learn
 import ./listen
 import ./review
@@ -27,17 +26,15 @@ live commands =
   screen_commands() + [Command { id: Shortcut.help, label: "Show these keys", keys: "?" }]
 
 fn screen_commands() -> List<Command<Shortcut>> {
-  if game.screen != :count { return hearing_commands() }
-  if sets.current is not none { return [] }
-  playing = game.current else return hearing_commands()
-  match playing.phase {
-    :listening => listing_commands(playing)
-    :looking => [
+  match game.on_show {
+    :another_screen | :streets | :summary(_) => hearing_commands()
+    :listing(playing) => listing_commands(playing)
+    :review(_) => [
       Command { id: Shortcut.replay, label: "Hear what fell", keys: "r" },
       Command { id: Shortcut.hear_version, label: "Hear your version", keys: "y" },
       Command { id: Shortcut.move_on, label: "Go on", keys: "n" },
     ]
-    :finished => hearing_commands()
+    :set(_) => []
   }
 }
 
@@ -71,7 +68,7 @@ pub fn press(event: KeyEvent) {
   match shortcut {
     :hear(kind) => learn.hear(kind)
     :add(kind) => game.add(kind)
-    :take_back => game.take_back((game.current?.listed.size else 0) - 1)
+    :take_back => if game.on_show is :listing(playing) { game.take_back(playing.listed.size - 1) }
     :replay => game.hear_handful()
     :look_down => listen.look_down()
     :hear_version => game.hear_version()

@@ -2,7 +2,7 @@
 import icons { Icon }
 import ../rules/answers { Refusal, largest_answer }
 import ../rules/performance { Performance }
-import ../state/sets
+import ../state/game
 import ./choose
 import ./focus
 import ./reckoning { Reckoning }
@@ -30,7 +30,7 @@ view Passing(playing: Performance) {
     <p>"Keep a running total in your head. Junk is worthless, and a bounce isn't another coin."</p>
   </hgroup>
   <div class="row">
-    <button on.click={sets.set_paused(not playing.is_paused)}>
+    <button on.click={game.set_paused(not playing.is_paused)}>
       if playing.is_paused {
         <Icon name={icons.play}/>"Carry on"
       } else {
@@ -65,7 +65,7 @@ view Question() {
       return Window.focus("answer")
     }
 
-    sets.look_down(answer)
+    game.look_down_at_set(answer)
     focus.to_heading()
   }
 

@@ -3,9 +3,7 @@ import ../rules/clips { Clip }
 import ../rules/drops { Drop }
 import ../rules/round { Round }
 import ../rules/tones
-import ../state/game
 import ../state/playback
-import ./keys { KeysHint }
 import ./voiceprint { Voiceprint }
 
 // Every kind alone fits in this time, so their prints share a scale.
@@ -25,21 +23,9 @@ task follow_width {
 
 fn names_of(handful: [Drop]) -> Text { handful.map(drop => drop.kind.label).join(", ") }
 
-pub view Prints() {
-  // In one print, a set's handfuls would all be on top of each other.
-  if game.shown_set is not none { return }
-  if game.reviewed is some(playing) {
-    <BothPrints playing={playing}/>
-  } else if game.screen != :count or not playback.visible.is_empty() {
-    <LatestPrint/>
-  } else if game.current?.phase is some(:listening) {
-    <KeysHint/>
-  }
-}
-
 // The two share a scale, so that each mistake is straight under what really fell. During a slow
 // replay both are spaced out, so that the playhead meets each landing and bounce as it sounds.
-view BothPrints(playing: Round) {
+pub view BothPrints(playing: Round) {
   live real = playing.real_clip(pace: playback.playing_pace)
   live yours = playing.version_clip(pace: playback.playing_pace)
   live span_ms = max(@real.length_ms(), @yours.length_ms())
@@ -64,7 +50,7 @@ view Lane(clip: Clip, span_ms: Int, title: Str) {
 }
 
 // The print of whatever is in the case.
-view LatestPrint() {
+pub view LatestPrint() {
   <figure class="prints">
     <Voiceprint
       drops={playback.visible}

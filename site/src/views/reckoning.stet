@@ -4,8 +4,8 @@ import icons { Icon }
 import extra/data_table
 import ../rules/drops
 import ../rules/performance { Gift, Outcome, Performance }
+import ../state/game
 import ../state/playback
-import ../state/sets
 import ./choose
 import ./coin { Heap }
 import ./slow { SlowSwitch }
@@ -55,7 +55,7 @@ view GiftTable(gifts: [Gift]) {
           class="small"
           class.playing={playback.is_playing(:passerby(gift.number))}
           aria-label="Play passerby {gift.number}"
-          on.click={sets.hear_again(gift)}
+          on.click={game.hear_gift(gift)}
         >
           <Icon name={icons.play}/>"{gift.number}"
         </button>

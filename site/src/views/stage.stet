@@ -3,7 +3,6 @@
 import ../rules/drops
 import ../state/game
 import ../state/playback
-import ../state/sets
 import ./case { Case }
 import ./coin
 import ./people { Passerby }
@@ -11,11 +10,11 @@ import ./street { StreetScene }
 
 pub view Stage() {
   live has_coins = not playback.visible.is_empty()
-  live is_looking_up = game.screen == :count and not @has_coins
-  live place: Int? = if sets.current is some(playing) {
-    playing.come - 1
-  } else {
-    game.current?.place
+  live is_looking_up = game.on_show is not :another_screen and not @has_coins
+  live place: Int? = match game.on_show {
+    :listing(playing) => playing.place
+    :set(playing) => playing.come - 1
+    else => none
   }
 
   <div class="stage">
