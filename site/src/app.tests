@@ -1,7 +1,7 @@
 import test_tabs { BrowserTab, css, open_blank_tab, open_tab, role, wait }
 import ./helpers {
-  FakeSpeaker, SameCrowd, answer, every_mixup, finish_set, heard, land, open_with_history,
-  start_round,
+  FakeSpeaker, Point, SameCrowd, answer, every_mixup, finish_round, finish_set, heard, land,
+  open_with_history, play_to, start_round,
 }
 import ./rules/drops { Drop }
 import ./rules/round { Attempt }
@@ -112,23 +112,6 @@ test "no run of random steps breaks the page" with test_tabs, Speaker = FakeSpea
   tab.run_random_steps(60)
 }
 
-// Whatever a player can walk away from on Count.
-type Left = list | review | summary | set_under_way | unanswered_set | finished_set
-
-fn leave_on_count(tab: BrowserTab, left: Left) {
-  tab.click(if left is :list | :review | :summary { "Start busking" } else { "Play a set" })
-  match left {
-    :list => tab.press("p")
-    :review => answer(tab, [:pip])
-    :summary => for _ in 1..=5 {
-      for key in ["p", "d", "n"] { tab.press(key) }
-    }
-    :set_under_way => {}
-    :unanswered_set => wait(18s)
-    :finished_set => finish_set(tab, 3, "1")
-  }
-}
-
 // The page's words, how much is drawn and what has just been played, after each step. A step is a
 // control or a key.
 fn study(tab: BrowserTab, steps: [Str]) -> List<(Text, Int, List<List<Drop>>)> {
@@ -148,7 +131,7 @@ test "Learn and Mix-ups look and work the same, whatever is left on Count"
   busy = open_with_history(List.filled(6, Attempt { fell: [:pip], listed: [:tern] }))
   busy.set_frame_rate(1)
   busy.click("Count")
-  leave_on_count(busy, each(Left.all))
+  play_to(busy, each(Point.all))
   idle = open_tab("/")
   idle.click("Count")
 
@@ -175,10 +158,7 @@ test "every table fits from 320 pixels up, with its longest names, heaps and num
   set_time_limit(120s)
   tab = start_round("Festival Night", history: every_mixup())
   tab.set_frame_rate(1)
-  for _ in 1..=5 {
-    for key in List.filled(8, "a") + ["d", "n"] { tab.press(key) }
-  }
-
+  finish_round(tab, keys: List.filled(8, "a"))
   tab.click("Show all 25 pairs")
   expect_tables_fit(tab, 2)
   for target in ["Mix-ups", "Show all 25 pairs"] { tab.click(target) }

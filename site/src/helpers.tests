@@ -1,6 +1,6 @@
 import json
 import random
-import test_tabs { BrowserTab, open_blank_tab, wait }
+import test_tabs { BrowserTab, css, open_blank_tab, wait }
 import ./rules/dealing { Handful }
 import ./rules/drops { Drop }
 import ./rules/kinds { Kind }
@@ -96,6 +96,13 @@ pub fn open_with_history(recent: [Attempt]) -> BrowserTab {
   tab
 }
 
+pub fn saved_in(tab: BrowserTab) -> Progress {
+  json.decode<Progress>(tab.stored(:local, "progress") else panic("the test saved some progress"))
+}
+
+// The words over the case, such as "In the case 56 pips".
+pub fn case_total(tab: BrowserTab) -> Text { tab.texts(css(".takings")).join("\n") }
+
 // Drops a kind alone, and waits until it has landed.
 pub fn land(tab: BrowserTab, name: Str) {
   tab.click("Hear the {name}")
@@ -129,6 +136,36 @@ pub fn finish_set(tab: BrowserTab, passersby: Int, typed: Str) {
 pub fn answer(tab: BrowserTab, listed: [Kind]) {
   for kind in listed { tab.click("Add {kind.label}") }
   tab.click("Look down")
+}
+
+// Lists the same things for all five handfuls, by these keys, and goes on to the summary.
+pub fn finish_round(tab: BrowserTab, keys: List<Str> = ["p"]) {
+  for _ in 1..=5 {
+    for key in keys + ["d", "n"] { tab.press(key) }
+  }
+}
+
+// Each point that a round or a set can have got to.
+pub type Point = list | review | summary | set_under_way | unanswered_set | finished_set
+
+// Plays from the streets, with the street and the length that are chosen there. `listed` is for a
+// review, and the rest is for a set.
+pub fn play_to(
+  tab: BrowserTab,
+  point: Point,
+  listed: List<Kind> = [:pip],
+  passersby: Length = 3,
+  typed: Str = "1",
+) {
+  tab.click(if point is :list | :review | :summary { "Start busking" } else { "Play a set" })
+  match point {
+    :list => tab.press("p")
+    :review => answer(tab, listed)
+    :summary => finish_round(tab)
+    :set_under_way => {}
+    :unanswered_set => wait(6s * passersby)
+    :finished_set => finish_set(tab, passersby, typed)
+  }
 }
 
 // The tests add up with values of their own, and not with the page's.

@@ -1,16 +1,10 @@
-import json
 import test_tabs { BrowserTab, css, open_blank_tab, wait }
-import ../helpers { FakeSpeaker, answer, heard, land, last_played, start_round }
+import ../helpers { FakeSpeaker, answer, heard, land, last_played, saved_in, start_round }
 import ../rules/drops { Drop }
-import ../rules/progress { Progress }
 import ../rules/round { Attempt }
 import ../sound/speaker { Speaker }
 
 with test_tabs, Speaker = FakeSpeaker {}
-
-fn saved_in(tab: BrowserTab) -> Progress {
-  json.decode<Progress>(tab.stored(:local, "progress") else panic("the test saved some progress"))
-}
 
 // Each step is a key or a control that's there at any point of a round.
 type Step =

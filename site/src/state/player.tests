@@ -1,6 +1,5 @@
-import json
 import test_tabs { BrowserTab, css, open_blank_tab, open_tab, wait }
-import ../helpers { FakeSpeaker }
+import ../helpers { FakeSpeaker, saved_in }
 import ../sound/speaker { Speaker }
 
 with test_tabs, Speaker = FakeSpeaker {}
@@ -145,8 +144,7 @@ test "whatever the player does, a kind is heard just when a drop of it alone has
 
     wait(1ms * gap.ms)
     model.pass(gap.ms)
-    stored = tab.stored(:local, "progress") else panic("the test saved some progress")
-    expect json.decode<Progress>(stored).heard == model.heard
+    expect saved_in(tab).heard == model.heard
     if act == :hide_and_show { tab.show() }
   }
 }

@@ -1,13 +1,12 @@
 // The tests of a set's steps in game.stet. Those of a round's are in game.tests.
-import json
 import random
 import test_tabs { BrowserTab, css, open_tab, wait }
 import ../helpers {
-  FakeCrowd, FakeSpeaker, SameCrowd, finish_set, heard, land, open_with_history, start_set,
+  FakeCrowd, FakeSpeaker, SameCrowd, finish_set, heard, land, open_with_history, saved_in,
+  start_set,
 }
 import ../rules/dealing
 import ../rules/drops { Drop }
-import ../rules/progress { Progress }
 import ../rules/streets { Street }
 import ../rules/tones
 import ../sound/speaker { Speaker }
@@ -186,8 +185,7 @@ test "whatever the player does, each handful sounds in its turn, and a set is sa
     expect plays() == earlier_plays + model.come and heard() == FakeCrowd {}.tosses[model.come - 1]
     expect tab.is_visible("Look down") == (model.is_over() and not model.has_looked)
     expect (tab.count(css(".dropped")) > 0) == model.has_looked
-    stored = tab.stored(:local, "progress") else panic("the test saved some progress")
-    expect json.decode<Progress>(stored).sets.size == saved
+    expect saved_in(tab).sets.size == saved
   }
 }
 
@@ -207,8 +205,7 @@ HaltingSpeaker is Speaker {
 
 // Whether the player is told that the set isn't kept, and how many are saved.
 fn fate(tab: BrowserTab) -> (Bool, Int) {
-  stored = tab.stored(:local, "progress") else panic("the test saved some progress")
-  (tab.count(css(".unkept")) == 1, json.decode<Progress>(stored).sets.size)
+  (tab.count(css(".unkept")) == 1, saved_in(tab).sets.size)
 }
 
 test "a set is kept if its sound is halted once a handful has rung out"

@@ -1,8 +1,8 @@
 import json
 import test_tabs { BrowserTab, css, open_tab, role, wait }
 import ../helpers {
-  FakeSpeaker, answer, heard, land, last_played, open_with_history, progress_of, start_round,
-  start_set, worth_of,
+  FakeSpeaker, answer, finish_round, heard, land, last_played, open_with_history, play_to,
+  progress_of, start_round, start_set, worth_of,
 }
 import ../rules/kinds { Kind }
 import ../rules/streets { Street }
@@ -37,10 +37,7 @@ test "a street that closes again, as the saved progress is cleared, shows what t
 
 test "another round in a street that has closed again leads to what to hear" {
   tab = start_round("Quiet Lane")
-  for _ in 1..=5 {
-    for key in ["p", "d", "n"] { tab.press(key) }
-  }
-
+  finish_round(tab)
   tab.store(:local, "progress", none)
   tab.click("Play another round")
   expect tab.is_visible("First hear 4 more, below.")
@@ -57,13 +54,7 @@ test "however the saved progress changes, hearing the cards on show leads to a r
   tab.set_frame_rate(2)
   save_heard(tab, if is_after_round { Kind.all } else { before })
   for target in ["Count", street.label] { tab.click(target) }
-  if is_after_round {
-    tab.click("Start busking")
-    for _ in 1..=5 {
-      for key in ["p", "d", "n"] { tab.press(key) }
-    }
-  }
-
+  if is_after_round { play_to(tab, :summary) }
   save_heard(tab, after)
   if is_after_round { tab.click("Play another round") }
   unheard = street.kinds().filter(kind => not after.has(kind))

@@ -1,6 +1,6 @@
 import json
 import test_tabs { BrowserTab, css, open_blank_tab, open_tab, wait }
-import ../helpers { FakeCrowd, FakeSpeaker, answer, finish_set, heard, start_set }
+import ../helpers { FakeCrowd, FakeSpeaker, answer, finish_set, heard, saved_in, start_set }
 import ../rules/progress { Progress }
 import ../sound/speaker { Speaker }
 import ../state/crowd { Crowd }
@@ -100,8 +100,7 @@ test "a save from before sets opens whole, and sets change nothing that it pract
   }
 
   expect tab.texts(css(".best")) == ["Best: 4 of 5"] and mixups_in(tab) == tables
-  saved = json.decode<Progress>(tab.stored(:local, "progress") else panic("it was saved"))
-  expect saved.recent == json.decode<Progress>(earlier).recent
+  expect saved_in(tab).recent == json.decode<Progress>(earlier).recent
 
   for target in ["Count", "Start busking"] { tab.click(target) }
   var drills = 0

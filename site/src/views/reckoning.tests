@@ -1,5 +1,5 @@
 import test_tabs { BrowserTab, css, wait }
-import ../helpers { FakeCrowd, FakeSpeaker, finish_set, last_played, start_set }
+import ../helpers { FakeCrowd, FakeSpeaker, case_total, finish_set, last_played, start_set }
 import ../rules/kinds { Kind }
 import ../sound/speaker { Speaker }
 import ../state/crowd { Crowd }
@@ -29,18 +29,15 @@ test "another set is as long as the last, unless its street has closed" {
 
 fn rows(tab: BrowserTab) -> List<Text> { tab.texts(css(".gifts tr:has(.heap)")) }
 
-fn in_case(tab: BrowserTab) -> (Int, Text) {
-  (tab.count(css(".dropped")), tab.texts(css(".takings")).join(""))
-}
-
 test "everything lies in the case, with a row for each passerby, even after another screen" {
   tab = start_set("Quiet Lane", 3)
   finish_set(tab, 3, "65")
-  expect in_case(tab) == (8, "In the case 72 pips") and tab.count(css(".amount")) == 0
+  expect case_total(tab) == "In the case 72 pips" and tab.count(css(".dropped")) == 8
+  expect tab.count(css(".amount")) == 0
   expect Speaker.play.calls.size == 3
 
   for target in ["Learn", "Hear the Sol", "Count"] { tab.click(target) }
-  expect in_case(tab) == (8, "In the case 72 pips")
+  expect case_total(tab) == "In the case 72 pips" and tab.count(css(".dropped")) == 8
   expect rows(tab) == ["1 6 6", "2 55 61", "3 11 72"]
   for i, names in ["Pip, Tern", "Sol, Button, Tern", "Tern, Tern, Pip"] {
     expect tab.name_of(css(".gifts tr:nth-child({i + 1} of :has(.heap)) .heap")) == names
@@ -54,9 +51,11 @@ test "a row plays its handful just as it was, and then everything is back in the
   tab.click("Play passerby 2")
   expect last_played() == Speaker.play.calls[1].args.drops
   wait(3s)
-  expect in_case(tab) == (3, "Passerby 2 gave 55 pips") and tab.texts(css(".playing")) == ["2"]
+  expect case_total(tab) == "Passerby 2 gave 55 pips" and tab.count(css(".dropped")) == 3
+  expect tab.texts(css(".playing")) == ["2"]
   wait(3s)
-  expect in_case(tab) == (8, "In the case 72 pips") and Speaker.play.calls.size == 4
+  expect case_total(tab) == "In the case 72 pips" and tab.count(css(".dropped")) == 8
+  expect Speaker.play.calls.size == 4
   expect tab.stored(:local, "progress") == saved
 }
 
@@ -72,7 +71,8 @@ test "sixty Sols come to 3000 pips, lie apart inside the case, and fit a phone"
   }
 
   finish_set(tab, 0, "3000")
-  expect tab.texts(css("h2")) == ["Spot on!"] and in_case(tab) == (60, "In the case 3000 pips")
+  expect tab.texts(css("h2")) == ["Spot on!"]
+  expect case_total(tab) == "In the case 3000 pips" and tab.count(css(".dropped")) == 60
   expect rows(tab) == List.filled_by(10, i => "{i + 1} 300 {300 * (i + 1)}")
   expect not tab.overflows_horizontally(css("html, .gifts, td"))
 

@@ -1,6 +1,7 @@
 import test_tabs { BrowserTab, becomes_true, css, role, wait }
 import ../helpers {
-  FakeSpeaker, SameCrowd, answer, heard, last_played, pip_tern_sol, start_round, worth_of,
+  FakeSpeaker, SameCrowd, answer, case_total, heard, last_played, pip_tern_sol, start_round,
+  worth_of,
 }
 import ../rules/drops { Drop }
 import ../sound/speaker { Speaker }
@@ -15,8 +16,6 @@ fn absent_from(fell: [Kind]) -> Kind {
     else panic("six coins can't all be in five things")
 }
 
-fn takings(tab: BrowserTab) -> List<Text> { tab.texts(css(".takings")) }
-
 test "looking down plays the real handful and then the player's, which differs only by their mistake" {
   tab = start_round("Station Steps")
   real = last_played()
@@ -25,7 +24,7 @@ test "looking down plays the real handful and then the player's, which differs o
   answer(tab, listed)
   expect last_played() == real and tab.texts(css(".playing")) == ["What fell"]
 
-  expect becomes_true(10s, () => takings(tab) == ["Your version {worth_of(listed)} pips"])
+  expect becomes_true(10s, () => case_total(tab) == "Your version {worth_of(listed)} pips")
   expect last_played() == [Drop { ..real[0], kind: wrong }] + real[1..]
 
   tab.click("What fell")
@@ -60,7 +59,7 @@ test "the lists are lined up, totaled and printed, and a mix-up can be compared"
 test "a version with eight Sols comes to 400 pips, and doesn't clip" {
   tab = start_round("Festival Night")
   answer(tab, List.filled(8, Kind.sol))
-  expect becomes_true(15s, () => takings(tab) == ["Your version 400 pips"])
+  expect becomes_true(15s, () => case_total(tab) == "Your version 400 pips")
   expect heard() == List.filled(8, Kind.sol)
   sound = synth.render(last_played())
   expect sound.left.all(it => it.abs() < 0.86) and sound.right.all(it => it.abs() < 0.86)
@@ -108,7 +107,7 @@ test "the real handful is back in the case after a visit to another screen" {
   tab.click("Learn")
   tab.click("Hear the Sol")
   tab.click("Count")
-  expect tab.texts(css(".takings")) == ["In the case {worth_of(fell)} pips"]
+  expect case_total(tab) == "In the case {worth_of(fell)} pips"
 }
 
 // Starts Quiet Lane rounds until one begins with these things, in any order.
@@ -147,9 +146,9 @@ test "once the player's version has played, the case silently shows what fell" {
   for name in ["Pip"] + List.filled(7, "Sol") { tab.click("Add {name}") }
   for button in ["Look down", "Your version"] {
     tab.click(button)
-    expect becomes_true(15s, () => takings(tab) == ["Your version 351 pips"])
+    expect becomes_true(15s, () => case_total(tab) == "Your version 351 pips")
     wait(4s)
-    expect takings(tab) == ["In the case 51 pips"] and tab.count(css(".dropped")) == 2
+    expect case_total(tab) == "In the case 51 pips" and tab.count(css(".dropped")) == 2
     expect heard().size == 8 and tab.count(css(".playing, .amount")) == 0
   }
 }
@@ -171,10 +170,10 @@ test "once Compare or Hear it alone has played, the case silently shows what fel
   tab.click(if is_mixup { "Compare Tern and Moon" } else { "Hear the Pip alone" })
   plays = Speaker.play.calls.size
   own_total = if is_mixup { "In the case 15 pips" } else { "In the case 1 pip" }
-  expect becomes_true(3s, () => takings(tab) == [own_total])
+  expect becomes_true(3s, () => case_total(tab) == own_total)
 
   wait(5s)
-  expect takings(tab) == ["In the case 56 pips"] and tab.count(css(".dropped")) == 3
+  expect case_total(tab) == "In the case 56 pips" and tab.count(css(".dropped")) == 3
   for name in ["pip", "tern", "sol"] { expect tab.count(css(".dropped[data-kind={name}]")) == 1 }
   expect Speaker.play.calls.size == plays and tab.count(css(".playing, .amount")) == 0
 }

@@ -1,7 +1,7 @@
 import test_tabs { BrowserTab, css, wait }
 import ../helpers {
-  FakeSpeaker, SameCrowd, answer, finish_set, heard, last_played, pip_tern_sol, start_round,
-  start_set,
+  FakeSpeaker, SameCrowd, answer, case_total, finish_set, heard, last_played, pip_tern_sol,
+  start_round, start_set,
 }
 import ../rules/dealing { latest_landing_ms }
 import ../rules/drops { Drop }
@@ -15,8 +15,6 @@ with test_tabs, Speaker = FakeSpeaker {}, Crowd = SameCrowd {}
 const switch = "Slow replays"
 
 fn landings() -> List<Int> { last_played().map(drop => drop.at_ms) }
-
-fn takings(tab: BrowserTab) -> Text { tab.texts(css(".takings")).join("") }
 
 fn lit(tab: BrowserTab) -> List<Text> { tab.texts(css(".playing")) }
 
@@ -45,11 +43,11 @@ test "a set's row is replayed slowly to its end, even if the switch goes off mea
   wait(2s)
   flip(tab)
   wait(1200ms)
-  expect takings(tab) == "Passerby 2 gave 50 pips"
+  expect case_total(tab) == "Passerby 2 gave 50 pips"
   wait(1600ms)
-  expect takings(tab) == "Passerby 2 gave 55 pips" and lit(tab) == ["2"]
+  expect case_total(tab) == "Passerby 2 gave 55 pips" and lit(tab) == ["2"]
   wait(1s)
-  expect takings(tab) == "In the case 165 pips" and tab.count(css(".dropped")) == 9
+  expect case_total(tab) == "In the case 165 pips" and tab.count(css(".dropped")) == 9
   expect lit(tab) == [] and Speaker.play.calls.size == 4
 
   tab.click("Play passerby 2")
@@ -104,7 +102,7 @@ test "what fell lands three times as far apart, and the case and the button keep
     == List.filled_by(3, i => Drop { ..pip_tern_sol[i], at_ms: [700, 1300, 1900][i] })
   for (time, total) in [(1s, "1 pip"), (600ms, "6 pips"), (600ms, "56 pips"), (2400ms, "56 pips")] {
     wait(time)
-    expect takings(tab) == "In the case {total}" and lit(tab) == ["What fell"]
+    expect case_total(tab) == "In the case {total}" and lit(tab) == ["What fell"]
   }
 
   wait(1400ms)
@@ -121,7 +119,7 @@ test "a slow version that lacks the first thing is still timed from it" {
   tab.click("Your version")
   expect landings() == [1300, 1900] and heard() == [:tern, :sol]
   wait(6s)
-  expect takings(tab) == "In the case 56 pips" and tab.count(css(".dropped")) == 3
+  expect case_total(tab) == "In the case 56 pips" and tab.count(css(".dropped")) == 3
 }
 
 test "what was imagined is slowed too, and the verdict and the save stay as they were" {
@@ -131,7 +129,7 @@ test "what was imagined is slowed too, and the verdict and the save stay as they
   expect landings() == [700, 1300, 1900, 3040]
   for total in [56, 106] {
     wait(2900ms)
-    expect takings(tab) == "Your version {total} pips" and lit(tab) == ["Your version"]
+    expect case_total(tab) == "Your version {total} pips" and lit(tab) == ["Your version"]
   }
 
   wait(1s)

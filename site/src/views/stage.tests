@@ -1,6 +1,6 @@
 import test_tabs { BoundingBox, BrowserTab, css, open_tab, role, wait }
 import ../helpers {
-  FakeSpeaker, SameCrowd, answer, finish_set, heard, open_with_history, start_round,
+  FakeSpeaker, SameCrowd, answer, finish_set, heard, open_with_history, play_to, start_round,
 }
 import ../rules/kinds { Kind }
 import ../rules/round { Attempt }
@@ -153,20 +153,9 @@ fn open_panel(panel: Panel) -> BrowserTab {
   match panel {
     :learn | :mixups => tab.click(if panel == :learn { "Learn" } else { "Mix-ups" })
     :streets => {}
-    :review => {
-      tab.click("Start busking")
-      answer(tab, [:moon, :clover, :anchor, :button, :washer])
-    }
-    :summary => {
-      tab.click("Start busking")
-      for _ in 1..=5 {
-        for key in ["p", "d", "n"] { tab.press(key) }
-      }
-    }
-    :finished_set => {
-      tab.click("Play a set")
-      finish_set(tab, 10, "560")
-    }
+    :review => play_to(tab, :review, listed: [:moon, :clover, :anchor, :button, :washer])
+    :summary => play_to(tab, :summary)
+    :finished_set => play_to(tab, :finished_set, passersby: 10, typed: "560")
   }
 
   // This drops a Washer wherever the case is empty.

@@ -1,5 +1,5 @@
 import test_tabs { BrowserTab, css, role, wait }
-import ../helpers { FakeSpeaker, SameCrowd, answer, heard, start_round, worth_of }
+import ../helpers { FakeSpeaker, SameCrowd, answer, case_total, heard, start_round, worth_of }
 import ../sound/speaker { Speaker }
 import ../state/crowd { Crowd }
 
@@ -95,7 +95,7 @@ test "a summary has the street beside it, or a coin that's dropped until another
   tab.press("m")
   wait(1s)
   expect heard() == [:moon] and tab.is_visible(role(:img, "Voiceprint: Moon"))
-  expect tab.texts(css(".takings")) == ["In the case 10 pips"]
+  expect case_total(tab) == "In the case 10 pips"
   expect tab.texts(css("h2, .totals")) == summary
 
   for screen in ["Learn", "Count"] { tab.click(screen) }
