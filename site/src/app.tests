@@ -1,7 +1,7 @@
 import test_tabs { BrowserTab, css, open_blank_tab, open_tab, role, wait }
 import ./helpers {
-  FakeSpeaker, Point, SameCrowd, answer, every_mixup, finish_round, finish_set, heard, land,
-  open_with_history, play_to, start_round,
+  FakeSpeaker, Point, SameCrowd, Snapshot, answer, every_mixup, finish_round, finish_set, heard,
+  land, open_with_history, play_to, snapshot, start_round,
 }
 import ./rules/drops { Drop }
 import ./rules/round { Attempt }
@@ -112,15 +112,14 @@ test "no run of random steps breaks the page" with test_tabs, Speaker = FakeSpea
   tab.run_random_steps(60)
 }
 
-// The page's words, how much is drawn and what has just been played, after each step. A step is a
-// control or a key.
-fn study(tab: BrowserTab, steps: [Str]) -> List<(Text, Int, List<List<Drop>>)> {
-  var seen = List<(Text, Int, List<List<Drop>>)>()
+// The page and what has just been played, after each step. A step is a control or a key.
+fn study(tab: BrowserTab, steps: [Str]) -> List<(Snapshot, List<List<Drop>>)> {
+  var seen = List<(Snapshot, List<List<Drop>>)>()
   for step in steps {
     plays = Speaker.play.calls.size
     if step.size == 1 { tab.press(step) } else { tab.click(step) }
     played = Speaker.play.calls[plays..].map(call => call.args.drops)
-    seen.push((tab.screen(), tab.count(css("body *")), played))
+    seen.push((snapshot(tab), played))
   }
 
   seen

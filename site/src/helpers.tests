@@ -103,6 +103,32 @@ pub fn saved_in(tab: BrowserTab) -> Progress {
 // The words over the case, such as "In the case 56 pips".
 pub fn case_total(tab: BrowserTab) -> Text { tab.texts(css(".takings")).join("\n") }
 
+// The page at one moment, to compare with another that should look the same. `passerby` is where
+// any passerby is, `lit` counts the buttons that are playing, and `revealed` what shows a handful.
+pub data Snapshot { words: Text, elements: Int, passerby: Text?, lit: Int, revealed: Int }
+
+pub fn snapshot(tab: BrowserTab) -> Snapshot {
+  passerby = css(".passerby")
+  Snapshot {
+    words: tab.screen(),
+    elements: tab.count(css("body *")),
+    passerby: if tab.count(passerby) == 1 { tab.attribute(passerby, "transform") } else { none },
+    lit: tab.count(css(".playing")),
+    revealed: tab.count(css(".dropped, .trace, .takings")),
+  }
+}
+
+// A snapshot after each of these waits.
+pub fn watch(tab: BrowserTab, waits: [Duration]) -> List<Snapshot> {
+  var seen = List<Snapshot>()
+  for time in waits {
+    wait(time)
+    seen.push(snapshot(tab))
+  }
+
+  seen
+}
+
 // Drops a kind alone, and waits until it has landed.
 pub fn land(tab: BrowserTab, name: Str) {
   tab.click("Hear the {name}")

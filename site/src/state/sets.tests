@@ -3,7 +3,7 @@ import random
 import test_tabs { BrowserTab, css, open_tab, wait }
 import ../helpers {
   FakeCrowd, FakeSpeaker, SameCrowd, finish_set, heard, land, open_with_history, saved_in,
-  start_set,
+  start_set, watch,
 }
 import ../rules/dealing
 import ../rules/drops { Drop }
@@ -107,25 +107,13 @@ test "leaving ends a set and saves nothing, and the next set keeps its own time"
   expect_after(tab, 6s, "Passerby 2 of 3")
 }
 
-// The words on the page, how much is drawn and where the passerby is, at each second of a set.
-fn watch_set(tab: BrowserTab) -> List<(Text, Int, Text?)> {
-  var seen = List<(Text, Int, Text?)>()
-  for _ in 0..20 {
-    wait(1s)
-    is_there = tab.count(css(".passerby")) == 1
-    place = if is_there { tab.attribute(css(".passerby"), "transform") } else { none }
-    seen.push((tab.screen(), tab.count(css("body *")), place))
-    expect tab.count(css(".dropped, .trace, .takings")) == 0
-  }
-
-  seen
-}
-
 test "a set looks the same whatever falls" {
   tab = start_set("Festival Night", 3)
-  first_seen = watch_set(tab)
+  each_second = List.filled(20, 1s)
+  first_seen = watch(tab, each_second)
+  expect first_seen.all(seen => seen.revealed == 0)
   for target in ["Pack up", "Play a set"] { tab.click(target) }
-  expect watch_set(tab) == first_seen
+  expect watch(tab, each_second) == first_seen
 
   fell = Speaker.play.calls.map(call => drops.kinds_of(call.args.drops))
   expect fell[..3] != fell[3..] and fell.all(things => 4 <= things.size <= 6)

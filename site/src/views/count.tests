@@ -1,8 +1,8 @@
 import json
 import test_tabs { BrowserTab, css, open_tab, role, wait }
 import ../helpers {
-  FakeSpeaker, answer, finish_round, heard, land, last_played, open_with_history, play_to,
-  progress_of, start_round, start_set, worth_of,
+  FakeSpeaker, Snapshot, answer, finish_round, heard, land, last_played, open_with_history, play_to,
+  progress_of, start_round, start_set, watch, worth_of,
 }
 import ../rules/kinds { Kind }
 import ../rules/streets { Street }
@@ -86,15 +86,11 @@ test "nothing on any screen shows a handful until the player looks down" {
   expect tab.count(css(".dropped, .trace, .takings")) == 0
 }
 
-// The words on the page and how much is drawn, at each stage of making a list.
-fn seen_while_listing(tab: BrowserTab) -> List<(Text, Int)> {
-  var seen = List<(Text, Int)>()
+fn seen_while_listing(tab: BrowserTab) -> List<Snapshot> {
+  var seen = List<Snapshot>()
   for step in ["Hear it again", "Add Sol", "Learn", "Mix-ups", "Count"] {
     tab.click(step)
-    for time in [800ms, 8s] {
-      wait(time)
-      seen.push((tab.screen(), tab.count(css("body *"))))
-    }
+    seen.append(watch(tab, [800ms, 8s]))
   }
 
   seen

@@ -110,28 +110,20 @@ test "the real handful is back in the case after a visit to another screen" {
   expect case_total(tab) == "In the case {worth_of(fell)} pips"
 }
 
-// Starts Quiet Lane rounds until one begins with these things, in any order.
-fn start_with(things: [Kind]) -> BrowserTab {
-  tab = start_round("Quiet Lane")
-  while not marking.is_all_right(heard(), things) {
-    tab.click("Pack up")
-    tab.click("Start busking")
-  }
-
-  tab
+// Passersby who all toss these two things.
+fn tossing(first: Kind, second: Kind) -> SameCrowd {
+  SameCrowd { drops: [Drop { kind: first, at_ms: 700 }, Drop { kind: second, at_ms: 1200 }] }
 }
 
-test "six Sols too many are one line" {
-  set_time_limit(120s)
-  tab = start_with([:pip, :sol])
+test "six Sols too many are one line" with Crowd = tossing(:pip, :sol) {
+  tab = start_round("Quiet Lane")
   answer(tab, [Kind.pip] + List.filled(7, Kind.sol))
   expect tab.texts(css("h2")) == ["300 pips over"]
   expect tab.texts(css(".mistakes li > span")) == ["You listed 6 Sols too many."]
 }
 
-test "each different mistake has a line and a count of its own" {
-  set_time_limit(120s)
-  tab = start_with([:pip, :pip])
+test "each different mistake has a line and a count of its own" with Crowd = tossing(:pip, :pip) {
+  tab = start_round("Quiet Lane")
   answer(tab, List.filled(5, Kind.tern) + [:sol])
   expect tab.texts(css(".mistakes li > span"))
     == ["You took 2 Pips for Terns.", "You listed 3 Terns too many.", "You listed a Sol too many."]
@@ -139,9 +131,9 @@ test "each different mistake has a line and a count of its own" {
 
 expect mistake_in(Mark { place: 0, fell: :anchor, listed: none }, 3) == "You missed 3 Anchors."
 
-test "once the player's version has played, the case silently shows what fell" {
-  set_time_limit(120s)
-  tab = start_with([:pip, :sol])
+test "once the player's version has played, the case silently shows what fell"
+    with Crowd = tossing(:pip, :sol) {
+  tab = start_round("Quiet Lane")
   tab.set_frame_rate(4)
   for name in ["Pip"] + List.filled(7, "Sol") { tab.click("Add {name}") }
   for button in ["Look down", "Your version"] {

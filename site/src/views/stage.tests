@@ -1,6 +1,7 @@
 import test_tabs { BoundingBox, BrowserTab, css, open_tab, role, wait }
 import ../helpers {
-  FakeSpeaker, SameCrowd, answer, finish_set, heard, open_with_history, play_to, start_round,
+  FakeSpeaker, SameCrowd, Snapshot, answer, finish_set, heard, open_with_history, play_to,
+  start_round, watch,
 }
 import ../rules/kinds { Kind }
 import ../rules/round { Attempt }
@@ -70,18 +71,9 @@ test "each passerby has a coat and a hat of their own, and a set has the same pe
   }
 }
 
-// Where the passerby is, and whether "Hear it again" is lit, at each half second of a replay.
-fn watch_replay(tab: BrowserTab) -> List<(Text?, Int)> {
+fn watch_replay(tab: BrowserTab) -> List<Snapshot> {
   tab.click("Hear it again")
-  var seen = List<(Text?, Int)>()
-  for _ in 0..24 {
-    wait(500ms)
-    is_there = tab.count(css(".passerby")) == 1
-    place = if is_there { tab.attribute(css(".passerby"), "transform") } else { none }
-    seen.push((place, tab.count(css(".playing"))))
-  }
-
-  seen
+  watch(tab, List.filled(24, 500ms))
 }
 
 test "watching the street doesn't tell whether a Sol fell, at either pace" {
@@ -89,8 +81,8 @@ test "watching the street doesn't tell whether a Sol fell, at either pace" {
   tab.set_frame_rate(4)
   if each(false, true) { tab.click("Slow replays") }
   (had_sol, first_seen) = (heard().has(:sol), watch_replay(tab))
-  expect first_seen[0].0 != first_seen[1].0 and first_seen[0].1 == 1
-  expect first_seen[23] == (none, 0)
+  expect first_seen[0].passerby != first_seen[1].passerby and first_seen[0].lit == 1
+  expect first_seen[23].passerby is none and first_seen[23].lit == 0
 
   while heard().has(:sol) == had_sol {
     tab.click("Pack up")
