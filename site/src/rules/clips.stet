@@ -4,6 +4,7 @@ import ./drops { Drop }
 import ./kinds { Kind }
 import ./mixups { Pair }
 import ./pace { Pace }
+import ./timing { slow_unseen_ms, unseen_ms }
 import ./tones
 
 // What a clip is of. A handful is `unseen` until the player looks down, and `real` after that, or
@@ -17,13 +18,6 @@ pub type Cue =
   | yours
   | whole_set
   | passerby(Int)
-
-// Every unseen handful is shown for this long, since the length of its sound would give away a Sol.
-// Anything that's dealt has come to rest by then.
-pub const unseen_ms = 4000
-
-// So it is for a slow one. The longest rings out in nine seconds, with its passerby still in sight.
-const slow_unseen_ms = 10_500
 
 pub type Clip { pub readonly cue: Cue, pub readonly pace: Pace = :usual, drops: List<Drop> }
 

@@ -5,18 +5,13 @@ import ./kinds { Kind, count_of }
 import ./marking { Mark }
 import ./mixups { Pair, times_confused }
 import ./streets { Street }
+import ./timing { first_landing_ms, latest_landing_ms, longest_gap_percent, shortest_gap_percent }
 
 pub const handfuls_in_round = 5
 pub const drills_in_round = 3
 
 // That's most of the round.
 claim 2 * drills_in_round > handfuls_in_round
-
-// The time that a passerby takes to reach the case.
-const first_landing_ms = 700
-
-// A slow replay's passerby takes a fixed time to cross, which allows for a landing as late as this.
-pub const latest_landing_ms = 2380
 
 // `drill` is the pair that the handful was built on.
 pub data Handful { drops: List<Drop>, drill: Pair? = none }
@@ -197,7 +192,7 @@ fn toss(things: [Kind], street: Street, edit rng: Rng) -> List<Drop> {
   for i, kind in things {
     force = rng.between(drops.gentlest, drops.hardest)
     tossed.push(Drop { kind, at_ms, force, across: strips[i], depth: rng.between(-100, 0) })
-    at_ms += street.gap_ms * rng.between(60, 140) / 100
+    at_ms += street.gap_ms * rng.between(shortest_gap_percent, longest_gap_percent) / 100
   }
 
   tossed

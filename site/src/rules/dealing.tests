@@ -1,4 +1,3 @@
-import ./clips
 import ./rattle
 
 fn many_handfuls(street: Street, marks: [Mark]) -> List<Handful> {
@@ -29,12 +28,6 @@ test "landings are over a tenth of a second apart, and most come while something
   }
 
   expect overlaps * 2 > landings
-}
-
-test "everything has come to rest by the time that its passerby has gone" {
-  for handful in many_handfuls(each(Street.all), []) {
-    expect handful.drops.all(drop => rattle.rest_ms(drop) < clips.unseen_ms)
-  }
 }
 
 test "a pair that's confused three times as often wins about three times as many raffles" {

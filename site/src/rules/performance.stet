@@ -8,12 +8,8 @@ import ./drops { Drop, kinds_of }
 import ./kinds
 import ./spread
 import ./streets { Street }
+import ./timing { shortest_ring_ms }
 import ./tones
-
-pub const passerby_time = 6s
-
-// Nothing that's dealt has rung out this soon, so a halt before then costs a set whatever fell.
-const shortest_ring_ms = 1400
 
 // How many passersby a set has.
 pub type Length = Int where it == 3 or it == 6 or it == 10

@@ -2,7 +2,8 @@
 import json { Json }
 import ./kinds { Kind }
 
-// A handful has from `fewest` to `most` things, which land about `gap_ms` apart.
+// A handful has from `fewest` to `most` things, which land about `gap_ms` apart. timing.stet says
+// what else has to move with those.
 pub table Street | label: Str       | fewest: Int | most: Int | gap_ms: Int {
   lane           | "Quiet Lane"     | 2           | 3         | 520
   market         | "Market Square"  | 3           | 4         | 400

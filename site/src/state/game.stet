@@ -2,9 +2,10 @@
 import ../rules/answers { Answer }
 import ../rules/clips { Clip }
 import ../rules/kinds { Kind }
-import ../rules/performance { Finished, Gift, Length, Performance, passerby_time }
+import ../rules/performance { Finished, Gift, Length, Performance }
 import ../rules/round { Marked, Round }
 import ../rules/streets { Street }
+import ../rules/timing { passerby_time }
 import ../sound/speaker { Speaker }
 import ./crowd { Crowd }
 import ./playback

@@ -8,9 +8,8 @@ import ../rules/performance { Finished }
 import ../rules/progress { Progress }
 import ../rules/round { Marked }
 import ../rules/streets { Street }
+import ../rules/timing { lone_landing_ms }
 import ./playback
-
-const landing_ms = 260
 
 live saved = storage.slot("progress", Progress())
 
@@ -19,7 +18,7 @@ pub live marks = @progress.marks()
 
 pub fn hear_alone(kind: Kind, force: Force = 80, take left_in_case: Clip? = none) {
   playback.play(
-    [Clip(:alone(kind), [Drop { kind, at_ms: landing_ms, force }])],
+    [Clip(:alone(kind), [Drop { kind, at_ms: lone_landing_ms, force }])],
     left_in_case: left_in_case,
   )
   record_landing(kind)
@@ -30,12 +29,12 @@ pub fn hear_alone(kind: Kind, force: Force = 80, take left_in_case: Clip? = none
 action record_landing(kind: Kind) {
   restart if running
 
-  await sleep(Duration.from_ms(landing_ms))
+  await sleep(Duration.from_ms(lone_landing_ms))
   if playback.has_clip(:alone(kind)) { @saved.change(it => it.hear(kind)) }
 }
 
 pub fn hear_pair(pair: Pair, take left_in_case: Clip? = none) {
-  first = Drop { kind: pair.first, at_ms: landing_ms, across: -35 }
+  first = Drop { kind: pair.first, at_ms: lone_landing_ms, across: -35 }
   second = Drop { kind: pair.second, at_ms: 1600, across: 35 }
   playback.play([Clip(:pair(pair), [first, second])], left_in_case: left_in_case)
 }

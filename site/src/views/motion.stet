@@ -2,8 +2,8 @@
 import math { pi }
 import ../rules/drops { Drop }
 import ../rules/rattle
+import ../rules/timing { fall_ms }
 
-const fall_ms = 260
 const fall_height = 360.0
 
 // A coin that lies flat looks this much shorter than it's wide, since the case is seen at an angle.

@@ -3,9 +3,9 @@ import ../helpers {
   FakeSpeaker, SameCrowd, answer, case_total, finish_set, heard, last_played, pip_tern_sol,
   start_round, start_set,
 }
-import ../rules/dealing { latest_landing_ms }
 import ../rules/drops { Drop }
 import ../rules/kinds { Kind }
+import ../rules/timing { latest_sol }
 import ../rules/tones
 import ../sound/speaker { Speaker }
 import ../state/crowd { Crowd }
@@ -206,16 +206,6 @@ test "the playhead meets each slow landing in its print, even if the switch goes
 
   wait(4s)
   expect printed_at(tab, 1, :sol) == usual_place and tab.count(css(".playhead")) == 0
-}
-
-const latest_sol = Drop { kind: :sol, at_ms: latest_landing_ms, force: drops.hardest }
-
-test "nothing that's dealt rings out later than the latest and hardest Sol" {
-  for kind in Kind.all {
-    for force in drops.gentlest..=drops.hardest {
-      expect tones.silent_ms([Drop { ..latest_sol, kind, force }]) <= tones.silent_ms([latest_sol])
-    }
-  }
 }
 
 test "on a phone, the passerby is in sight and the button lit until the longest replay rings out"
