@@ -1,7 +1,7 @@
 import widgets/dialog
 import widgets/tabs
+import ./rules/busking_set { BuskingSet, Finished }
 import ./rules/clips { Clip }
-import ./rules/performance { Finished, Performance }
 import ./rules/progress { Progress }
 import ./rules/round { Marked, Round }
 import ./sound/speaker { Speaker, WebSpeaker }
@@ -13,8 +13,8 @@ import ./views/count { Count }
 import ./views/keys { KeysButton, KeysHint }
 import ./views/learn { Learn }
 import ./views/legend { Legend }
+import ./views/mixups_screen { MixupsScreen }
 import ./views/prints { BothPrints, LatestPrint }
-import ./views/record { Record }
 import ./views/stage { Stage }
 
 with Speaker = WebSpeaker {}, Crowd = RandomCrowd {}
@@ -23,8 +23,8 @@ with Speaker = WebSpeaker {}, Crowd = RandomCrowd {}
 // asking for the sound, or by looking down on a copy of the round or the set.
 claim never uses Clip.audible except [playback.send_to_speaker]
 claim never uses Round.look_down except [game.mark_handful]
-claim never uses Performance.bring_next except [game.bring_next]
-claim never uses Performance.look_down except [game.answer_set]
+claim never uses BuskingSet.bring_next except [game.bring_next]
+claim never uses BuskingSet.look_down except [game.answer_set]
 
 // Each handful that's marked has to be handed in once, and that's the only way for one to be saved.
 claim never uses Marked.hand_in except [player.record]
@@ -89,7 +89,7 @@ view Page() {
         match game.screen {
           :learn => <Learn/>
           :count => <Count/>
-          :mixups => <Record/>
+          :mixups => <MixupsScreen/>
         }
       </tabs.Panel>
       <UnderStage/>

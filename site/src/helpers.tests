@@ -1,11 +1,11 @@
 import json
 import random
 import test_tabs { BrowserTab, css, open_blank_tab, wait }
+import ./rules/busking_set { Length }
 import ./rules/dealing { Handful }
 import ./rules/drops { Drop }
 import ./rules/kinds { Kind }
 import ./rules/marking { Mark }
-import ./rules/performance { Length }
 import ./rules/progress { Progress }
 import ./rules/round { Attempt }
 import ./rules/streets { Street }

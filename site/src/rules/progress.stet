@@ -1,9 +1,9 @@
 // What the page remembers about its player.
 import json { Json }
+import ./busking_set { Length, Outcome }
 import ./kinds { Kind }
 import ./marking { Mark, is_short }
 import ./mixups { Pair }
-import ./performance { Length, Outcome }
 import ./round { Attempt }
 import ./streets { Street }
 

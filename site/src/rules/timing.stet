@@ -16,8 +16,8 @@
 // The picture shows each thing falling for this long before it lands.
 pub const fall_ms = 260
 
-// A kind that's dropped alone comes into view just as it's pressed, so these two have to agree. It's
-// saved as heard when it lands. test/speaker.mjs has the time written out again.
+// A kind that's dropped alone comes into view just as it's pressed, so these two have to agree.
+// It's saved as heard when it lands. test/speaker.mjs has the time written out again.
 pub const lone_landing_ms = fall_ms
 
 // The time that a passerby takes to reach the case.

@@ -1,8 +1,8 @@
 // Where handfuls come from. It's a port so that page tests can say what falls.
 import random { Rng }
+import ../rules/busking_set { Length }
 import ../rules/dealing { Handful }
 import ../rules/marking { Mark }
-import ../rules/performance { Length }
 import ../rules/round { longest_list }
 import ../rules/streets { Street }
 

@@ -1,8 +1,8 @@
 // Which screen the player is on, and the round or the set that they're playing.
 import ../rules/answers { Answer }
+import ../rules/busking_set { BuskingSet, Finished, Gift, Length }
 import ../rules/clips { Clip }
 import ../rules/kinds { Kind }
-import ../rules/performance { Finished, Gift, Length, Performance }
 import ../rules/round { Marked, Round }
 import ../rules/streets { Street }
 import ../rules/timing { passerby_time }
@@ -18,7 +18,7 @@ pub table Screen | label: Str {
 }
 
 // What the player has begun on Count. It may be waiting there while they're on another screen.
-type UnderWay = nothing | round(Round) | set(Performance)
+type UnderWay = nothing | round(Round) | set(BuskingSet)
 
 // What the player has in front of them. Count has all but the first.
 pub type OnShow =
@@ -27,7 +27,7 @@ pub type OnShow =
   | listing(Round)
   | review(Round)
   | summary(Round)
-  | set(Performance)
+  | set(BuskingSet)
 
 pub var screen = Screen.learn
 pub var street = Street.lane
@@ -171,7 +171,7 @@ pub fn hear_version() {
 
 pub fn start_set() {
   if not @unheard.is_empty() { return choose(@street) }
-  switch_to(:set(Performance(@street, @set_length, Crowd.deal_set(@street, @set_length))))
+  switch_to(:set(BuskingSet(@street, @set_length, Crowd.deal_set(@street, @set_length))))
   bring_passersby()
 }
 

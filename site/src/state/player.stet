@@ -1,10 +1,10 @@
 // The player's progress, which is kept in their browser.
 import storage
+import ../rules/busking_set { Finished }
 import ../rules/clips { Clip }
 import ../rules/drops { Drop, Force }
 import ../rules/kinds { Kind }
 import ../rules/mixups { Pair }
-import ../rules/performance { Finished }
 import ../rules/progress { Progress }
 import ../rules/round { Marked }
 import ../rules/streets { Street }

@@ -1,13 +1,13 @@
 // Where the player picks a street, and hears any of its kinds that are new to them.
+import ../rules/busking_set
 import ../rules/dealing { handfuls_in_round }
 import ../rules/kinds { Kind }
-import ../rules/performance
 import ../rules/streets { Street }
 import ../state/game
 import ../state/player
 import ./coin { Coin }
 import ./focus
-import ./history { LatestSets }
+import ./latest_sets { LatestSets }
 import ./learn { Card }
 
 table pace(street: Street) -> Str {
@@ -62,7 +62,7 @@ view SetOffer() {
   <div class="row">
     <button disabled={not game.unheard.is_empty()} on.click={start_set()}>"Play a set"</button>
     <div class="segmented" role="group" aria-label="Passersby in a set">
-      for length in performance.lengths {
+      for length in busking_set.lengths {
         <button aria-pressed={length == game.set_length} on.click={game.choose_set_length(length)}>
           "{length}"
         </button>

@@ -3,8 +3,8 @@ import ../rules/round { Round }
 import ../state/game
 import ./choose { ChooseStreet }
 import ./listen { Listen }
-import ./perform { Perform }
 import ./review { Review }
+import ./set_panel { SetPanel }
 import ./summary { Summary }
 
 pub view Count() {
@@ -15,7 +15,7 @@ pub view Count() {
     :listing(playing) => <Listen playing={playing}/>
     :review(playing) => <Review playing={playing}/>
     :summary(played) => <Summary played={played}/>
-    :set(playing) => <Perform playing={playing}/>
+    :set(playing) => <SetPanel playing={playing}/>
   }
 }
 

@@ -2,8 +2,8 @@
 import fields
 import icons { Icon }
 import extra/data_table
+import ../rules/busking_set { BuskingSet, Gift, Outcome }
 import ../rules/drops
-import ../rules/performance { Gift, Outcome, Performance }
 import ../state/game
 import ../state/playback
 import ./choose
@@ -18,7 +18,7 @@ fn verdict(outcome: Outcome) -> Text {
   }
 }
 
-pub view Reckoning(played: Performance) {
+pub view Reckoning(played: BuskingSet) {
   outcome = played.outcome else return
 
   <hgroup>

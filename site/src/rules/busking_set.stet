@@ -1,5 +1,5 @@
-// A performance is one set as it's played. Its passersby come in turn, and then the player names
-// the takings and looks down.
+// One set as it's played. Its passersby come in turn, and then the player names the takings and
+// looks down. The type's name is longer only because `Set` is Stet's own.
 import json { Json }
 import ./answers { Answer }
 import ./clips { Clip }
@@ -38,7 +38,7 @@ pub type Phase = between | passing | answering | looking
 
 // `come` is how many passersby have come so far. `is_lost` says that a handful wasn't sounded
 // whole, and `is_warned` that the player may be told so.
-pub type Performance {
+pub type BuskingSet {
   pub readonly street: Street,
   pub readonly length: Length,
   pub readonly come: Size = 0,
@@ -70,27 +70,23 @@ pub type Performance {
 
 fn drops_in(handfuls: [Handful]) -> List<Drop> { handfuls.flat_map(handful => handful.drops) }
 
-pub fn Performance.new(
-  street: Street,
-  length: Length,
-  take handfuls: List<Handful>,
-) -> Performance {
+pub fn BuskingSet.new(street: Street, length: Length, take handfuls: List<Handful>) -> BuskingSet {
   require handfuls.size == length
   claim result.street == street and result.handfuls == handfuls
   claim result.come == 0 and result.phase == :between and not result.is_paused
   claim not result.is_lost
 
-  Performance { street, length, handfuls }
+  BuskingSet { street, length, handfuls }
 }
 
 // Brings on the next passerby, if one is due. Before the look down, this is the only way to get at
 // a handful, so each is given out once, whole and in order.
-pub fn Performance.bring_next(edit self) -> Clip? {
+pub fn BuskingSet.bring_next(edit self) -> Clip? {
   spec before = old self
   claim (result is not none) == (before.phase == :between and not before.is_paused)
   claim if result is some(clip) {
     clip.audible() == before.handfuls[before.come].drops
-      and identical(self, Performance { ..before, come: before.come + 1, phase: :passing })
+      and identical(self, BuskingSet { ..before, come: before.come + 1, phase: :passing })
   } else {
     identical(self, before)
   }
@@ -105,8 +101,8 @@ pub fn Performance.bring_next(edit self) -> Clip? {
 }
 
 // The present passerby's time is up. A pause holds only a passerby, and not the question.
-pub fn Performance.see_off(edit self) {
-  claim identical(self, Performance { ..old self, phase: @phase })
+pub fn BuskingSet.see_off(edit self) {
+  claim identical(self, BuskingSet { ..old self, phase: @phase })
   claim if old @phase == :passing {
     @phase == (if @come == @length { Phase.answering } else { Phase.between })
   } else {
@@ -118,14 +114,14 @@ pub fn Performance.see_off(edit self) {
   }
 }
 
-pub fn Performance.set_paused(edit self, is_paused: Bool) {
-  claim identical(self, Performance { ..old self, is_paused })
+pub fn BuskingSet.set_paused(edit self, is_paused: Bool) {
+  claim identical(self, BuskingSet { ..old self, is_paused })
 
   @is_paused = is_paused
 }
 
-pub fn Performance.note_silence(edit self) {
-  claim identical(self, Performance { ..old self, is_lost: true, is_warned: true })
+pub fn BuskingSet.note_silence(edit self) {
+  claim identical(self, BuskingSet { ..old self, is_lost: true, is_warned: true })
 
   @is_lost = true
   @is_warned = true
@@ -133,10 +129,10 @@ pub fn Performance.note_silence(edit self) {
 
 // The present passerby's sound was halted this far in, and hasn't come back. Whether that cut their
 // handful short may tell a Sol from a Pip, and then the warning waits for the look down.
-pub fn Performance.note_halt(edit self, at_ms: Int) {
+pub fn BuskingSet.note_halt(edit self, at_ms: Int) {
   require @phase == :passing
   spec ring_ms = tones.silent_ms(old @handfuls[@come - 1].drops)
-  claim identical(self, Performance { ..old self, is_lost: @is_lost, is_warned: @is_warned })
+  claim identical(self, BuskingSet { ..old self, is_lost: @is_lost, is_warned: @is_warned })
   claim @is_lost == (old @is_lost or at_ms < ring_ms)
 
   // What the player is told doesn't depend on what fell.
@@ -150,11 +146,11 @@ pub fn Performance.note_halt(edit self, at_ms: Int) {
 }
 
 // An answer counts only when it's asked for, and is then final. Returns the set if it's to be kept.
-pub fn Performance.look_down(edit self, answer: Answer) -> Finished? {
+pub fn BuskingSet.look_down(edit self, answer: Answer) -> Finished? {
   claim (result is not none) == (old @phase == :answering and not @is_lost)
   claim if result is some(finished) { @outcome == finished.outcome }
   claim if old @phase == :answering {
-    @outcome?.answer == answer and identical(self, Performance {
+    @outcome?.answer == answer and identical(self, BuskingSet {
       ..old self,
       phase: :looking,
       outcome: @outcome,
@@ -174,7 +170,7 @@ pub fn Performance.look_down(edit self, answer: Answer) -> Finished? {
 }
 
 // Everything that fell, to lie in the case.
-pub fn Performance.whole_clip(self) -> Clip {
+pub fn BuskingSet.whole_clip(self) -> Clip {
   claim if @outcome is some(known) {
     kinds_of(result.visible()) == kinds_of(drops_in(@handfuls))
       and kinds.worth_in_piles(kinds_of(result.visible())) == known.takings
@@ -188,7 +184,7 @@ pub fn Performance.whole_clip(self) -> Clip {
 // What one passerby tossed. `so_far` is the takings up to and including theirs.
 pub data Gift { number: Int, drops: List<Drop>, pips: Int, so_far: Int }
 
-pub fn Performance.gifts(self) -> List<Gift> {
+pub fn BuskingSet.gifts(self) -> List<Gift> {
   claim result.size == if @phase == :looking { @length } else { 0 }
   claim every i in 0..result.size {
     result[i].number == i + 1

@@ -4,8 +4,8 @@ import ./kinds { Kind }
 
 const fell: List<List<Kind>> = [[:pip, :tern], [:sol, :button, :tern], [:tern, :tern, :pip]]
 
-fn lane_set() -> Performance {
-  Performance(:lane, 3, fell.map(things => Handful { drops: things.map(kind => Drop { kind }) }))
+fn lane_set() -> BuskingSet {
+  BuskingSet(:lane, 3, fell.map(things => Handful { drops: things.map(kind => Drop { kind }) }))
 }
 
 test "each passerby waits for the last to go, and for a pause to end" {
@@ -31,7 +31,7 @@ test "a set has all of its street's kinds" {
   expect street.kinds().all(kind => handfuls.any(handful => kinds_of(handful.drops).has(kind)))
 }
 
-fn kept(edit playing: Performance, answer: Answer) -> Outcome? {
+fn kept(edit playing: BuskingSet, answer: Answer) -> Outcome? {
   finished = playing.look_down(answer) else return none
   finished.hand_in()
 }

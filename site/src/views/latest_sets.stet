@@ -1,7 +1,7 @@
 // The table of the player's latest sets.
 import fields
 import extra/data_table
-import ../rules/performance { Outcome }
+import ../rules/busking_set { Outcome }
 
 data Line { place: Int, street: Text, length: Int, takings: Int, answer: Int, is_spot_on: Bool }
 

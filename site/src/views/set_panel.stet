@@ -1,13 +1,13 @@
 // Where the player listens to a set, and names the takings.
 import icons { Icon }
 import ../rules/answers { Refusal, largest_answer }
-import ../rules/performance { Performance }
+import ../rules/busking_set { BuskingSet }
 import ../state/game
 import ./choose
 import ./focus
 import ./reckoning { Reckoning }
 
-pub view Perform(playing: Performance) {
+pub view SetPanel(playing: BuskingSet) {
   <div class="row">
     <span class="where muted">"{playing.street.label}, a set of {playing.length}"</span>
     <button class="ghost small end" on.click={choose.go_to(playing.street)}>"Pack up"</button>
@@ -24,7 +24,7 @@ pub view Perform(playing: Performance) {
   }
 }
 
-view Passing(playing: Performance) {
+view Passing(playing: BuskingSet) {
   <hgroup>
     <h2 id="heading" tabindex="-1">"Passerby {playing.come} of {playing.length}"</h2>
     <p>"Keep a running total in your head. Junk is worthless, and a bounce isn't another coin."</p>

@@ -23,7 +23,7 @@ action forget() {
   }
 }
 
-pub view Record() {
+pub view MixupsScreen() {
   live handfuls = player.progress.recent.size
   live lately = if @handfuls == 1 { "your last handful" } else { "your last {@handfuls} handfuls" }
   live confusions = mixups.confusions(player.marks, Kind.all)
