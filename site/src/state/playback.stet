@@ -2,7 +2,9 @@
 import ../rules/clips { Clip, Cue }
 import ../rules/drops { Drop }
 import ../rules/kinds { Kind }
+import ../rules/mixups { Pair }
 import ../rules/pace { Pace }
+import ../rules/timing { lone_landing_ms }
 import ../sound/speaker { Speaker }
 
 // The page opens with one of each coin lying in the case.
@@ -77,4 +79,10 @@ fn follow(end_ms: Int) {
     now = await Window.next_frame()
     @ms = (now - start).to_int_clamped(0, end_ms)
   }
+}
+
+pub fn hear_pair(pair: Pair, take left_in_case: Clip? = none) {
+  first = Drop { kind: pair.first, at_ms: lone_landing_ms, across: -35 }
+  second = Drop { kind: pair.second, at_ms: 1600, across: 35 }
+  play([Clip(:pair(pair), [first, second])], left_in_case: left_in_case)
 }

@@ -4,7 +4,6 @@ import ../rules/busking_set { Finished }
 import ../rules/clips { Clip }
 import ../rules/drops { Drop, Force }
 import ../rules/kinds { Kind }
-import ../rules/mixups { Pair }
 import ../rules/progress { Progress }
 import ../rules/round { Marked }
 import ../rules/streets { Street }
@@ -16,6 +15,7 @@ live saved = storage.slot("progress", Progress())
 pub live progress = @saved.value
 pub live marks = @progress.marks()
 
+// This is here because a drop alone changes the progress, once it has landed.
 pub fn hear_alone(kind: Kind, force: Force = 80, take left_in_case: Clip? = none) {
   playback.play(
     [Clip(:alone(kind), [Drop { kind, at_ms: lone_landing_ms, force }])],
@@ -31,12 +31,6 @@ action record_landing(kind: Kind) {
 
   await sleep(Duration.from_ms(lone_landing_ms))
   if playback.has_clip(:alone(kind)) { @saved.change(it => it.hear(kind)) }
-}
-
-pub fn hear_pair(pair: Pair, take left_in_case: Clip? = none) {
-  first = Drop { kind: pair.first, at_ms: lone_landing_ms, across: -35 }
-  second = Drop { kind: pair.second, at_ms: 1600, across: 35 }
-  playback.play([Clip(:pair(pair), [first, second])], left_in_case: left_in_case)
 }
 
 pub fn record(take marked: Marked) {

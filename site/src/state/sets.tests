@@ -122,7 +122,7 @@ test "a set looks the same whatever falls" {
 type Step = short_wait | long_wait | pause_or_carry_on | hide_and_show | visit_learn | answer
 type Steps = List<Step> where it.size <= 8
 
-// The ticket's rules, a second at a time. `left` is what the present passerby has left.
+// A set's rules, a second at a time. `left` is what the present passerby has left.
 data Model { come: Int = 1, left: Int = 6, is_paused: Bool = false, has_looked: Bool = false }
 
 fn Model.is_over(self) -> Bool { @come == 3 and @left == 0 }

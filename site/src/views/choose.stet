@@ -10,7 +10,7 @@ import ./focus
 import ./latest_sets { LatestSets }
 import ./learn { Card }
 
-table pace(street: Street) -> Str {
+table tempo(street: Street) -> Str {
   :lane     => "unhurried"
   :market   => "brisk"
   :station  => "quick"
@@ -85,7 +85,7 @@ view StreetCard(street: Street) {
       for kind in street.kinds() { <Coin kind={kind}/> }
     </span>
     <small id="about-{street.name}">
-      "{street.fewest} to {street.most} things, {pace(street)}"
+      "{street.fewest} to {street.most} things, {tempo(street)}"
       if player.progress.best_scores.get(street) is some(best) {
         <span class="best">"Best: {best} of {handfuls_in_round}"</span>
       }

@@ -4,6 +4,7 @@ import ../rules/kinds { Kind }
 import ../state/game
 import ../state/playback
 import ../state/player
+import ./amounts
 import ./coin { Coin }
 import ./focus
 
@@ -75,7 +76,7 @@ pub view Card(kind: Kind) {
   >
     <Coin kind={kind}/>
     <span class="words" id="about-{kind.name}">
-      <span><b>{kind.label}</b>" "<span class="worth">{coin.worth(kind)}</span></span>
+      <span><b>{kind.label}</b>" "<span class="worth">{amounts.worth(kind)}</span></span>
       <small>{description(kind)}</small>
     </span>
     if not player.progress.heard.has(kind) { <span class="new">"new"</span> }

@@ -4,6 +4,7 @@ import ../rules/kinds { Kind }
 import ../rules/round { Round, longest_list }
 import ../state/game
 import ../state/playback
+import ./amounts
 import ./coin { Coin }
 import ./focus
 import ./slow { SlowSwitch }
@@ -38,14 +39,14 @@ pub view Listen(playing: Round) {
       >
         <Coin kind={kind}/>
         <b>{kind.label}</b>
-        <small>{coin.worth(kind)}</small>
+        <small>{amounts.worth(kind)}</small>
       </button>
     }
   </div>
   <Tray listed={playing.listed}/>
   <div class="row">
     <p class="sum" role="status">
-      "You make it " <b>{coin.pips(kinds.total(playing.listed))}</b>
+      "You make it " <b>{amounts.pips(kinds.total(playing.listed))}</b>
       if @is_full { <small>" Your list is full."</small> }
     </p>
     <button class="primary end" disabled={playing.listed.is_empty()} on.click={look_down()}>

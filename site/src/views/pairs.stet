@@ -5,7 +5,6 @@ import extra/data_table
 import ../rules/kinds { Kind }
 import ../rules/mixups { Pair }
 import ../state/playback
-import ../state/player
 import ./coin { Coin }
 
 data PairRow { first: Kind, second: Kind, label: Text, times: Int }
@@ -64,7 +63,7 @@ view Compare(pair: Pair) {
     class="icon small"
     class.playing={playback.is_playing(:pair(pair))}
     aria-label="Compare {pair.label()}"
-    on.click={player.hear_pair(pair)}
+    on.click={playback.hear_pair(pair)}
   >
     <Icon name={icons.ear}/>
   </button>

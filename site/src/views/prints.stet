@@ -10,13 +10,13 @@ import ./voiceprint { Voiceprint }
 const shortest_span_ms = 3200
 
 // On a short screen the prints are beside the stage. prints.css has the same query.
-const narrow = "(max-width: 30rem), (max-height: 34rem)"
+const small_window = "(max-width: 30rem), (max-height: 34rem)"
 
-var is_narrow = false
+var is_window_small = false
 
-task follow_width {
+task follow_window_size {
   loop {
-    @is_narrow = Window.matches_media(narrow)
+    @is_window_small = Window.matches_media(small_window)
     await Window.wait_for(["resize"])
   }
 }
@@ -42,7 +42,7 @@ view Lane(clip: Clip, span_ms: Int, title: Str) {
       drops={clip.visible()}
       span_ms={span_ms}
       playhead_ms={if playback.is_playing(clip.cue) { playback.ms } else { none }}
-      frame={if @is_narrow { :phone } else { :paired }}
+      frame={if @is_window_small { :phone } else { :paired }}
       label="Voiceprint of {title}: {names_of(clip.visible())}"
     />
     <figcaption>{title}</figcaption>

@@ -6,6 +6,7 @@ import ../rules/busking_set { BuskingSet, Gift, Outcome }
 import ../rules/drops
 import ../state/game
 import ../state/playback
+import ./amounts
 import ./choose
 import ./coin { Heap }
 import ./slow { SlowSwitch }
@@ -14,7 +15,7 @@ fn verdict(outcome: Outcome) -> Text {
   if outcome.is_spot_on() {
     "Spot on!"
   } else {
-    coin.over_or_short(outcome.answer - outcome.takings)
+    amounts.over_or_short(outcome.answer - outcome.takings)
   }
 }
 
@@ -23,7 +24,7 @@ pub view Reckoning(played: BuskingSet) {
 
   <hgroup>
     <h2 id="heading" tabindex="-1" class.right={outcome.is_spot_on()}>{verdict(outcome)}</h2>
-    <p class="totals">"You took {coin.pips(outcome.takings)}, and counted {outcome.answer}."</p>
+    <p class="totals">"You took {amounts.pips(outcome.takings)}, and counted {outcome.answer}."</p>
   </hgroup>
   <SlowSwitch/>
   <GiftTable gifts={played.gifts()}/>

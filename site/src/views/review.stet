@@ -8,6 +8,7 @@ import ../rules/round { Attempt, Round }
 import ../state/game
 import ../state/playback
 import ../state/player
+import ./amounts
 import ./coin { Coin }
 import ./focus
 import ./slow { SlowSwitch }
@@ -21,7 +22,7 @@ fn verdict(attempt: Attempt) -> Text {
   excess = kinds.total(attempt.listed) - kinds.total(attempt.fell)
   if attempt.is_right() { return "Spot on!" }
   if excess == 0 { return "Right total, but not what fell" }
-  coin.over_or_short(excess)
+  amounts.over_or_short(excess)
 }
 
 fn one(kind: Kind) -> Text { "{if kind == :anchor { "an" } else { "a" }} {kind.label}" }
@@ -74,7 +75,7 @@ view Comparison(attempt: Attempt) {
       <button class.playing={playback.is_playing(:real)} on.click={game.hear_handful()}>
         <Icon name={icons.play}/>"What fell"
       </button>
-      <b class="end">{coin.pips(kinds.total(attempt.fell))}</b>
+      <b class="end">{amounts.pips(kinds.total(attempt.fell))}</b>
     </div>
     <ol class="marks">
       for i, mark in @marks key i {
@@ -97,7 +98,7 @@ view Comparison(attempt: Attempt) {
       <button class.playing={playback.is_playing(:yours)} on.click={game.hear_version()}>
         <Icon name={icons.play}/>"Your version"
       </button>
-      <b class="end">{coin.pips(kinds.total(attempt.listed))}</b>
+      <b class="end">{amounts.pips(kinds.total(attempt.listed))}</b>
     </div>
   </div>
 }
@@ -122,7 +123,7 @@ view Mistake(mark: Mark, times: Int, real: Clip) {
         class="small end"
         aria-label="Compare {pair.label()}"
         class.playing={playback.is_playing(:pair(pair))}
-        on.click={player.hear_pair(pair, left_in_case: real)}
+        on.click={playback.hear_pair(pair, left_in_case: real)}
       >
         <Icon name={icons.ear}/>"Compare"
       </button>

@@ -3,8 +3,8 @@
 import ../rules/drops
 import ../state/game
 import ../state/playback
+import ./amounts
 import ./case { Case }
-import ./coin
 import ./people { Passerby }
 import ./street { StreetScene }
 
@@ -51,6 +51,6 @@ view Takings() {
       some(:passerby(number)) => "Passerby {number} gave "
       else => "In the case "
     }
-    <b>{coin.pips(drops.takings_by(playback.visible, playback.ms))}</b>
+    <b>{amounts.pips(drops.takings_by(playback.visible, playback.ms))}</b>
   </p>
 }

@@ -7,6 +7,7 @@ import ../rules/mixups { Pair }
 import ../rules/round { Attempt, Round }
 import ../rules/streets { Street }
 import ../state/player
+import ./amounts
 import ./choose
 import ./coin { Heap }
 import ./pairs { PairTable }
@@ -23,7 +24,7 @@ pub view Summary(played: Round) {
   <hgroup>
     <h2 id="heading" tabindex="-1">"{played.score()} of {played.size()} spot on"</h2>
     <p class="totals">
-      "You took {coin.pips(@takings)} at {played.street.label}, and counted {@counted}."
+      "You took {amounts.pips(@takings)} at {played.street.label}, and counted {@counted}."
     </p>
   </hgroup>
   <RoundTable attempts={played.attempts}/>
