@@ -1,7 +1,5 @@
 // What the player sees once they've looked down at a set.
-import fields
 import icons { Icon }
-import extra/data_table
 import ../rules/busking_set { BuskingSet, Gift, Outcome }
 import ../rules/drops
 import ../state/game
@@ -9,6 +7,7 @@ import ../state/playback
 import ./amounts
 import ./choose
 import ./coin { Heap }
+import ./ledger { Ledger }
 import ./slow { SlowSwitch }
 
 fn verdict(outcome: Outcome) -> Text {
@@ -34,24 +33,17 @@ pub view Reckoning(played: BuskingSet) {
   </div>
 }
 
-data Line { number: Int, pips: Int, so_far: Int }
-
-Line is fields.Fields
-
 view GiftTable(gifts: [Gift]) {
-  live lines = gifts.map(gift => Line { number: gift.number, pips: gift.pips, so_far: gift.so_far })
   live columns = [
-    data_table.column("passerby", "Passerby", has_data: false),
-    data_table.column("fell", "What fell", has_data: false),
-    data_table.column("pips", "Pips", sortable: false),
-    data_table.column("so_far", "So far", sortable: false),
+    ledger.column("passerby", "Passerby"),
+    ledger.column("fell", "What fell"),
+    ledger.column("pips", "Pips", numeric: true),
+    ledger.column("so_far", "So far", numeric: true),
   ]
-  live table = data_table.table(@lines, line => "{line.number}", @columns)
 
-  <data_table.Table table={@table} label="This set" cards={false} class="gifts">
-    view cell(line, field) {
-      gift = gifts.get(line.number - 1) else return
-      match field {
+  <Ledger rows={gifts} columns={@columns} label="This set" class="gifts">
+    view entry(gift, column) {
+      match column {
         "passerby" => <button
           class="small"
           class.playing={playback.is_playing(:passerby(gift.number))}
@@ -61,9 +53,9 @@ view GiftTable(gifts: [Gift]) {
           <Icon name={icons.play}/>"{gift.number}"
         </button>
         "fell" => <Heap things={drops.kinds_of(gift.drops)}/>
-        "pips" => "{line.pips}"
-        else => "{line.so_far}"
+        "pips" => "{gift.pips}"
+        else => "{gift.so_far}"
       }
     }
-  </data_table.Table>
+  </Ledger>
 }

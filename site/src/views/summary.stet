@@ -1,6 +1,4 @@
 // The end of a round, with what the next one will practice.
-import fields
-import extra/data_table
 import ../rules/dealing { drills_in_round, handfuls_in_round }
 import ../rules/kinds { Kind }
 import ../rules/mixups { Pair }
@@ -10,6 +8,7 @@ import ../state/player
 import ./amounts
 import ./choose
 import ./coin { Heap }
+import ./ledger { Judged, Ledger }
 import ./pairs { PairTable }
 
 // From this score up, the next street is suggested.
@@ -54,36 +53,22 @@ fn plan(confusions: [Pair]) -> Text {
   "{drills} pairs that you've confused, and {worst.label()} will be one."
 }
 
-data Line { number: Int, real: Int, counted: Int }
-
-Line is fields.Fields
-
 view RoundTable(attempts: [Attempt]) {
-  live lines = List.filled_by(attempts.size, i => Line {
-    number: i + 1,
-    real: kinds.total(attempts[i].fell),
-    counted: kinds.total(attempts[i].listed),
-  })
-
   live columns = [
-    data_table.column("fell", "What fell", has_data: false),
-    data_table.column("real", "Pips", sortable: false),
-    data_table.column("listed", "Your list", has_data: false),
-    data_table.column("counted", "Pips", sortable: false),
+    ledger.column("fell", "What fell"),
+    ledger.column("real", "Pips", numeric: true),
+    ledger.column("listed", "Your list"),
+    ledger.column("counted", "Pips", numeric: true),
   ]
-  live table = data_table.table(@lines, line => "{line.number}", @columns)
 
-  <data_table.Table table={@table} label="This round" cards={false} class="round">
-    view cell(line, field) {
-      attempt = attempts.get(line.number - 1) else return
-      match field {
+  <Ledger rows={attempts} columns={@columns} label="This round" class="round">
+    view entry(attempt, column) {
+      match column {
         "fell" => <Heap things={attempt.fell}/>
         "listed" => <Heap things={attempt.marks().filter_map(mark => mark.listed)}/>
-        "real" => "{line.real}"
-        else => <span class={if attempt.is_right() { "right" } else { "wrong" }}>
-          "{line.counted} {if attempt.is_right() { "✓" } else { "✕" }}"
-        </span>
+        "real" => "{kinds.total(attempt.fell)}"
+        else => <Judged number={kinds.total(attempt.listed)} is_right={attempt.is_right()}/>
       }
     }
-  </data_table.Table>
+  </Ledger>
 }
