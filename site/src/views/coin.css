@@ -1,4 +1,5 @@
-.coin { width: var(--coin-size, 2rem); height: var(--coin-size, 2rem); flex: none; }
+.coin, .hole { width: var(--coin-size, 2rem); height: var(--coin-size, 2rem); flex: none; }
+.hole { scale: 0.75; border: 2px dashed var(--hole-color, #6b5a7a); border-radius: 50%; }
 .face { fill-rule: evenodd; }
 .edge, .emblem { fill: color-mix(in oklab, var(--metal) 48%, #1c0d08); }
 .metal { fill: var(--metal); }

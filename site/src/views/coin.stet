@@ -7,6 +7,11 @@ pub view Coin(kind: Kind) {
   <svg class="coin" viewBox="-37 -36 74 74" aria-hidden="true"><Face kind={kind}/></svg>
 }
 
+// A dashed ring stands for nothing.
+pub view CoinOrHole(kind: Kind?) {
+  if kind is some(it) { <Coin kind={it}/> } else { <span class="hole"></span> }
+}
+
 pub view Heap(things: [Kind]) {
   <span class="heap" role="img" aria-label={things.map(kind => kind.label).join(", ")}>
     for i, kind in things key i { <Coin kind={kind}/> }

@@ -12,4 +12,3 @@
 .dots .now { border-color: var(--cream); }
 .dots .right { border-color: var(--right); background: var(--right); }
 .dots .wrong { border-color: var(--wrong); background: var(--wrong); }
-.where { font-size: 0.9rem; }

@@ -3,6 +3,7 @@ import ../rules/round { Round }
 import ../state/game
 import ./choose { ChooseStreet }
 import ./listen { Listen }
+import ./pack_up { PackUpLine }
 import ./review { Review }
 import ./set_panel { SetPanel }
 import ./summary { Summary }
@@ -20,7 +21,7 @@ pub view Count() {
 }
 
 view RoundBar(playing: Round) {
-  <div class="row">
+  <PackUpLine street={playing.street} detail="{playing.place + 1} of {playing.size()}">
     <span class="dots" aria-hidden="true">
       for place in 0..playing.size() {
         result = playing.attempts.get(place)?.is_right()
@@ -35,9 +36,5 @@ view RoundBar(playing: Round) {
         </span>
       }
     </span>
-    <span class="where muted">
-      "{playing.street.label}, {playing.place + 1} of {playing.size()}"
-    </span>
-    <button class="ghost small end" on.click={choose.go_to(playing.street)}>"Pack up"</button>
-  </div>
+  </PackUpLine>
 }

@@ -1,11 +1,10 @@
-.matrix { --coin-size: min(1.7rem, 6.8cqw); }
+.matrix { --coin-size: min(1.7rem, 6.8cqw); --hole-color: #8b7a9a; }
 .matrix :global(th), .matrix :global(td) { height: auto; min-width: 0; padding: 2px; text-align: center; }
 .matrix :global(:is(th, td):first-child) { padding-inline-start: 0.4rem; text-align: start; }
 .matrix :global(th) { padding-block: 0.4rem; }
-.matrix :global(th svg), th .hole { display: block; margin: auto; }
+.matrix :global(th svg), th :global(.hole) { display: block; margin: auto; }
 
 .fell { display: flex; align-items: center; gap: 0.4rem; }
-.hole { flex: none; width: var(--coin-size); height: var(--coin-size); scale: 0.75; border: 2px dashed #8b7a9a; border-radius: 50%; }
 
 .tally {
   --tint: var(--wrong);

@@ -4,7 +4,7 @@ import extra/data_table { Column }
 import ../rules/kinds { Kind }
 import ../rules/marking { Mark }
 import ../rules/mixups
-import ./coin { Coin }
+import ./coin { CoinOrHole }
 
 // The last row and the last column aren't named for a kind. They count what was imagined, and what
 // was missed.
@@ -34,7 +34,7 @@ pub view Matrix(marks: [Mark]) {
         if column.field == "label" {
           <span aria-hidden="true">"↓ "</span>"Fell"
         } else {
-          <Heading kind={Kind.from_name(column.field)}/>
+          <CoinOrHole kind={Kind.from_name(column.field)}/>
           <span class="sr-only">"Listed as {column.label}"</span>
         }
       </th>
@@ -42,17 +42,13 @@ pub view Matrix(marks: [Mark]) {
     view cell(row, field) {
       if field == "label" {
         <span class="fell">
-          <Heading kind={Kind.from_name(row.name)}/><span class="name">{row.label}</span>
+          <CoinOrHole kind={Kind.from_name(row.name)}/><span class="name">{row.label}</span>
         </span>
       } else {
         <Tally marks={marks} fell={Kind.from_name(row.name)} listed={Kind.from_name(field)}/>
       }
     }
   </data_table.Table>
-}
-
-view Heading(kind: Kind?) {
-  if kind is some(it) { <Coin kind={it}/> } else { <span class="hole"></span> }
 }
 
 // The more of its row that a cell has, the stronger its color.

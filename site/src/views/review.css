@@ -15,6 +15,5 @@ h2.right { color: var(--right); }
 .marks li { --coin-size: min(3.25rem, 10.5cqw); flex: 0 1 5rem; min-width: 0; margin: 0; display: grid; justify-items: center; gap: 0.2rem; }
 .slot { display: grid; justify-items: center; }
 .slot small { color: var(--muted-foreground); font-size: min(0.8rem, 3.1cqw); }
-.hole { width: var(--coin-size); height: var(--coin-size); scale: 0.75; border: 2px dashed #6b5a7a; border-radius: 50%; }
 .sign { display: flex; color: var(--wrong); font-size: 1.2rem; }
 .right .sign { color: var(--right); }

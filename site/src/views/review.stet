@@ -9,7 +9,7 @@ import ../state/game
 import ../state/playback
 import ../state/player
 import ./amounts
-import ./coin { Coin }
+import ./coin { CoinOrHole }
 import ./focus
 import ./slow { SlowSwitch }
 
@@ -105,13 +105,8 @@ view Comparison(attempt: Attempt) {
 
 view Slot(kind: Kind?) {
   <span class="slot">
-    if kind is some(it) {
-      <Coin kind={it}/>
-      <small>{it.label}</small>
-    } else {
-      <span class="hole"></span>
-      <small>"none"</small>
-    }
+    <CoinOrHole kind={kind}/>
+    <small>{kind?.label else "none"}</small>
   </span>
 }
 

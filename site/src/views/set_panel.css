@@ -1,4 +1,3 @@
-.where { font-size: 0.9rem; }
 h2 { margin: 0; }
 form { display: grid; grid-template-columns: minmax(0, 12rem) auto; justify-content: start; gap: 0.75rem; margin: 0; }
 form button { align-self: end; margin: 0; }

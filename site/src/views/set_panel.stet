@@ -3,15 +3,12 @@ import icons { Icon }
 import ../rules/answers { Refusal, largest_answer }
 import ../rules/busking_set { BuskingSet }
 import ../state/game
-import ./choose
 import ./focus
+import ./pack_up { PackUpLine }
 import ./reckoning { Reckoning }
 
 pub view SetPanel(playing: BuskingSet) {
-  <div class="row">
-    <span class="where muted">"{playing.street.label}, a set of {playing.length}"</span>
-    <button class="ghost small end" on.click={choose.go_to(playing.street)}>"Pack up"</button>
-  </div>
+  <PackUpLine street={playing.street} detail="a set of {playing.length}"/>
   if playing.is_warned {
     <p class="alert warning unkept" role="status">
       "A handful couldn't be sounded, so this set won't be kept."

@@ -1,0 +1,1 @@
+.where { font-size: 0.9rem; }
