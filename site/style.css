@@ -1,4 +1,5 @@
 @import "stet/look";
+@import "./layouts.css";
 
 @palette { color: #f0b94f; gray: warm }
 
@@ -33,57 +34,13 @@ body { background: none; }
 .kind-button { --metal: #f291b4; }
 .kind-washer { --metal: #a3a8b0; }
 
-.page {
-  display: grid;
-  gap: 1.1rem;
-  max-width: 78rem;
-  margin: 0 auto;
-  padding: 1.1rem 1.5rem 2rem;
-  background: none;
-}
-
-.masthead { display: flex; flex-wrap: wrap; align-items: center; gap: 0.5rem 1.5rem; }
-h1 { margin-inline-end: auto; font-size: 1.75rem; color: var(--cream); }
+h1 { color: var(--cream); }
 .guitar { font-size: 0.9rem; }
 h2 { font: 600 1.6rem/1.2 var(--font-heading); }
 h3 { font: 600 1.15rem/1.2 var(--font-heading); }
 
-.board {
-  display: grid;
-  grid-template: "stage panel" auto "prints panel" 1fr / minmax(0, 8fr) minmax(0, 7fr);
-  align-items: start;
-  gap: 0.9rem 2rem;
-}
-
-.panel { grid-area: panel; container-type: inline-size; display: grid; grid-template-columns: minmax(0, 1fr); align-content: start; gap: 1.1rem; }
 .panel p { margin-block: 0; }
 .panel hgroup p { margin-top: 0.3rem; }
 .cards { display: grid; grid-template-columns: repeat(2, minmax(0, 1fr)); gap: 0.75rem; }
 #heading { outline: none; }
 .playing { border-color: var(--primary); box-shadow: 0 0 1rem -0.3rem var(--primary); }
-
-@media (max-width: 56rem) {
-  .page { max-width: 40rem; padding: 0.8rem 0.8rem 2rem; gap: 0.7rem; }
-  .board { display: flex; flex-direction: column; align-items: stretch; }
-  .panel { gap: 0.85rem; }
-  h1 { flex-basis: 100%; font-size: 1.4rem; }
-  .masthead { row-gap: 0; }
-  .guitar { order: 1; margin-inline-start: auto; }
-}
-
-/* On a phone the stage sticks, as stage.css says. Upright, the focus has to stop below it. */
-@media (max-width: 34rem) {
-  html { scroll-padding-top: calc(min(47vw, 45svh) + 3rem); }
-}
-
-/* Sideways, it has a column to itself, and is small enough to fit under the masthead. */
-@media (width > 34rem) and (max-height: 34rem) {
-  .page { max-width: 78rem; }
-  h1 { flex-basis: auto; }
-  .board {
-    display: grid;
-    grid-template: "stage panel" auto "stage prints" 1fr / minmax(0, min(48%, 160svh - 14rem)) minmax(18.4rem, 1fr);
-    align-items: start;
-    column-gap: 0.8rem;
-  }
-}

@@ -7,8 +7,3 @@
 .sign { fill: #3d2615; font-family: var(--font-heading); font-style: italic; text-anchor: middle; }
 .ripple { fill: none; stroke: var(--metal); stroke-width: 2; }
 .amount { fill: var(--metal); font: 700 24px var(--font-heading); text-anchor: middle; }
-
-/* On a phone, the crop or the total would leave only part of the sign. */
-@media (max-width: 34rem), (max-height: 34rem) {
-  .card-sign { display: none; }
-}

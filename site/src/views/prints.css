@@ -3,12 +3,3 @@ figcaption { color: var(--muted-foreground); font-size: 0.85rem; }
 .lane { position: relative; margin: 0; }
 .lane figcaption { position: absolute; inset: 0.2rem 0.55rem auto auto; color: var(--cream); }
 .lane figcaption::first-letter { text-transform: uppercase; }
-
-@media (max-width: 30rem), (max-height: 34rem) {
-  .lane { display: grid; gap: 0.2rem; }
-  .lane figcaption { position: static; order: -1; }
-}
-
-@media (max-height: 34rem) {
-  .lane { max-width: 23rem; }
-}

@@ -9,7 +9,7 @@ import ./voiceprint { Voiceprint }
 // Every kind alone fits in this time, so their prints share a scale.
 const shortest_span_ms = 3200
 
-// On a short screen the prints are beside the stage. prints.css has the same query.
+// site/layouts.css has the same query, and gives the reasons for it.
 const small_window = "(max-width: 30rem), (max-height: 34rem)"
 
 var is_window_small = false

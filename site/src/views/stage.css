@@ -24,15 +24,3 @@ svg { display: block; width: 100%; height: auto; }
 @media (prefers-reduced-motion: no-preference) {
   .view { transition: translate 0.45s ease-in-out; }
 }
-
-/* On a phone, the case stays in view while the controls scroll beside it or under it. */
-@media (max-width: 34rem), (max-height: 34rem) {
-  .stage { position: sticky; top: 0.8rem; z-index: 5; }
-  .takings { inset: 0.3rem 0.3rem auto auto; padding-block: 0; }
-}
-
-/* Upright it's cropped, and takes no more than 45% of the screen's height. */
-@media (max-width: 34rem) {
-  .stage { top: 0; align-self: center; width: min(100%, 96svh); box-shadow: 0 0.4rem 0.8rem -0.3rem black; }
-  svg { aspect-ratio: 640 / 300; }
-}

@@ -1,5 +1,5 @@
 // The picture of what the busker sees. The street is drawn above the case, and the view slides from
-// one to the other.
+// one to the other. site/layouts.css places and crops it, by the shape of its viewBox.
 import ../rules/drops
 import ../state/game
 import ../state/playback

@@ -226,3 +226,13 @@ test "each layout of a review begins at just its limit" with Crowd = SameCrowd {
     expect prints.x == above.x and prints.y >= above.y + above.height
   }
 }
+
+test "a review's prints take the phone's frame just when their titles go above them" {
+  tab = start_round("Quiet Lane")
+  answer(tab, [:pip])
+  for (width, height) in [(480, 800), (481, 800), (1000, 544), (1000, 545)] {
+    is_above = not box_at(tab, width, height, ".lane figcaption")
+      .overlaps(box_at(tab, width, height, ".lane svg"))
+    expect tab.count(css(".lane svg[viewBox='0 0 320 180']")) == if is_above { 2 } else { 0 }
+  }
+}
