@@ -1,10 +1,34 @@
 import test_tabs { BrowserTab, css, open_blank_tab, open_tab, role, wait }
 import ./helpers {
-  FakeSpeaker, Point, SameCrowd, Snapshot, answer, every_mixup, finish_round, finish_set, heard,
-  land, open_with_history, play_to, snapshot, start_round,
+  FakeSpeaker, Point, SameCrowd, Snapshot, answer, case_total, every_mixup, finish_round,
+  finish_set, heard, land, open_with_history, play_to, snapshot, start_round, worth_of,
 }
 import ./rules/drops { Drop }
+import ./rules/kinds { Kind }
 import ./rules/round { Attempt }
+
+test "a first round goes as README.md says" with test_tabs, Speaker = FakeSpeaker {} {
+  tab = open_tab("/")
+  tab.click("Count by ear →")
+  expect tab.is_visible("First hear 4 more, below.")
+  for (key, kind) in [("p", Kind.pip), ("t", :tern), ("s", :sol), ("b", :button)] {
+    tab.press(key)
+    expect heard() == [kind]
+    wait(1s)
+  }
+
+  tab.click("Start busking")
+  fell = heard()
+  expect 2 <= fell.size <= 3 and tab.is_visible("What fell?")
+  for key in ["r", "p", "s"] { tab.press(key) }
+  expect tab.texts(css(".sum")) == ["You make it 51 pips"]
+  tab.press("d")
+  wait(2500ms)
+  expect case_total(tab) == "In the case {worth_of(fell)} pips"
+  expect tab.is_visible("Spot on!") == (fell == [:pip, :sol] or fell == [:sol, :pip])
+  tab.press("n")
+  expect tab.texts(css(".where")) == ["Quiet Lane, 2 of 5"]
+}
 
 test "the real speaker plays one coin after another, over the guitar" with test_tabs {
   tab = open_tab("/")
