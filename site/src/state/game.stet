@@ -49,7 +49,11 @@ pub live on_show: OnShow = match @under_way {
 pub live unheard = player.progress.unheard(@street)
 
 // While the player makes a list, the case is empty, with nothing left in it from an earlier clip.
-tested claim if @on_show is :listing(_) { playback.visible.is_empty() }
+tested claim if @screen == :count
+    and @under_way is :round(playing)
+    and playing.phase == :listening {
+  playback.visible.is_empty()
+}
 
 // So it is until they've answered for a set.
 tested claim if @under_way is :set(playing) and playing.phase != :looking {
